@@ -1,0 +1,45 @@
+// Whole-number quaternions. These are exactly the rotations under which two cubic crystals share a
+// lattice of sites.
+import big { Integer }
+
+// A turn about the axis [x y z] by 2 atan(|x y z| / w). Its multiples are the same rotation.
+pub data Quaternion { w: Integer, x: Integer, y: Integer, z: Integer }
+
+pub Quaternion is Shown {
+  fn text(self) -> Text { "{@w} {@x} {@y} {@z}" }
+}
+
+// A quaternion as claims see it.
+pub spec data Quadruple { w: Int, x: Int, y: Int, z: Int }
+
+pub spec fn Quaternion.value(self) -> Quadruple {
+  Quadruple { w: @w.value(), x: @x.value(), y: @y.value(), z: @z.value() }
+}
+
+// Hamilton's product: the rotation `other`, followed by this one.
+pub spec fn Quadruple.after(self, other: Quadruple) -> Quadruple {
+  Quadruple {
+    w: @w * other.w - @x * other.x - @y * other.y - @z * other.z,
+    x: @w * other.x + @x * other.w + @y * other.z - @z * other.y,
+    y: @w * other.y - @x * other.z + @y * other.w + @z * other.x,
+    z: @w * other.z + @x * other.y - @y * other.x + @z * other.w,
+  }
+}
+
+pub spec fn Quadruple.conjugate(self) -> Quadruple { Quadruple { w: @w, x: -@x, y: -@y, z: -@z } }
+
+pub spec fn Quadruple.norm(self) -> Int { @w * @w + @x * @x + @y * @y + @z * @z }
+
+pub fn Quaternion.new(w: Int, x: Int, y: Int, z: Int) -> Quaternion {
+  Quaternion {
+    w: Integer.from_int(w),
+    x: Integer.from_int(x),
+    y: Integer.from_int(y),
+    z: Integer.from_int(z),
+  }
+}
+
+// Zero is the one quaternion that isn't a rotation.
+pub fn Quaternion.is_zero(self) -> Bool {
+  @w.is_zero() and @x.is_zero() and @y.is_zero() and @z.is_zero()
+}

@@ -1,0 +1,54 @@
+// Vectors with whole-number coordinates of any size.
+import big { Integer }
+import ./integers { divide_exactly, gcd }
+
+pub data Vector { x: Integer, y: Integer, z: Integer }
+
+pub Vector is Shown {
+  fn text(self) -> Text { "{@x} {@y} {@z}" }
+}
+
+// A vector as claims see it.
+pub spec data Triple { x: Int, y: Int, z: Int }
+
+pub spec fn Vector.value(self) -> Triple { Triple { x: @x.value(), y: @y.value(), z: @z.value() } }
+
+pub spec fn Triple.times(self, n: Int) -> Triple { Triple { x: @x * n, y: @y * n, z: @z * n } }
+
+pub spec fn Triple.dot(self, other: Triple) -> Int { @x * other.x + @y * other.y + @z * other.z }
+
+pub fn Vector.new(x: Int, y: Int, z: Int) -> Vector {
+  Vector { x: Integer.from_int(x), y: Integer.from_int(y), z: Integer.from_int(z) }
+}
+
+pub fn Vector.dot(self, other: Vector) -> Integer {
+  claim result.value() == @value().dot(other.value())
+
+  @x.mul(other.x).add(@y.mul(other.y)).add(@z.mul(other.z))
+}
+
+pub fn Vector.cross(self, other: Vector) -> Vector {
+  Vector {
+    x: @y.mul(other.z).sub(@z.mul(other.y)),
+    y: @z.mul(other.x).sub(@x.mul(other.z)),
+    z: @x.mul(other.y).sub(@y.mul(other.x)),
+  }
+}
+
+pub fn Vector.squared_length(self) -> Integer { @dot(self) }
+
+pub fn Vector.common_factor(self) -> Integer { gcd(gcd(@x, @y), @z) }
+
+pub fn Vector.divided_exactly(self, factor: Integer) -> Vector {
+  claim result.value().times(factor.value()) == @value()
+
+  Vector {
+    x: divide_exactly(@x, factor),
+    y: divide_exactly(@y, factor),
+    z: divide_exactly(@z, factor),
+  }
+}
+
+expect Vector(1, 2, 3).dot(Vector(4, -5, 6)).to_int() == 12
+expect Vector(1, 2, 3).cross(Vector(4, 5, 6)) == Vector(-3, 6, -3)
+expect Vector(0, -6, 9).common_factor().to_int() == 3
