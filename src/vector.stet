@@ -13,12 +13,28 @@ pub spec data Triple { x: Int, y: Int, z: Int }
 
 pub spec fn Vector.value(self) -> Triple { Triple { x: @x.value(), y: @y.value(), z: @z.value() } }
 
+pub spec fn Triple.plus(self, other: Triple) -> Triple {
+  Triple { x: @x + other.x, y: @y + other.y, z: @z + other.z }
+}
+
 pub spec fn Triple.times(self, n: Int) -> Triple { Triple { x: @x * n, y: @y * n, z: @z * n } }
 
 pub spec fn Triple.dot(self, other: Triple) -> Int { @x * other.x + @y * other.y + @z * other.z }
 
 pub fn Vector.new(x: Int, y: Int, z: Int) -> Vector {
   Vector { x: Integer.from_int(x), y: Integer.from_int(y), z: Integer.from_int(z) }
+}
+
+pub fn Vector.plus(self, other: Vector) -> Vector {
+  claim result.value() == @value().plus(other.value())
+
+  Vector { x: @x.add(other.x), y: @y.add(other.y), z: @z.add(other.z) }
+}
+
+pub fn Vector.times(self, n: Integer) -> Vector {
+  claim result.value() == @value().times(n.value())
+
+  Vector { x: @x.mul(n), y: @y.mul(n), z: @z.mul(n) }
 }
 
 pub fn Vector.dot(self, other: Vector) -> Integer {

@@ -1,0 +1,103 @@
+// A repeating cell, and the lattice of sites that it reaches.
+part proofs/cell
+
+import big { Integer }
+import ./integers { Multipliers, divide_exactly, divide_to_nearest, gcd, is_gcd }
+import ./vector { Triple, Vector }
+
+pub data Cell { a: Vector, b: Vector, c: Vector }
+
+// The rule that a site's dot product with the weights is a multiple of the modulus.
+pub data Congruence { weights: Vector, modulus: Integer } where modulus.sign() > 0
+
+pub spec fn Congruence.holds(self, site: Triple) -> Bool {
+  @weights.value().dot(site) % @modulus.value() == 0
+}
+
+pub spec fn Cell.site_at(self, steps: Triple) -> Triple {
+  @a.value().times(steps.x).plus(@b.value().times(steps.y)).plus(@c.value().times(steps.z))
+}
+
+// Whether whole steps along the cell's edges lead from the origin to the site.
+pub spec fn Cell.reaches(self, site: Triple) -> Bool {
+  opaque
+  any steps: Triple { @site_at(steps) == site }
+}
+
+pub spec fn Cell.has_same_sites(self, other: Cell) -> Bool {
+  every site: Triple { @reaches(site) == other.reaches(site) }
+}
+
+pub fn Cell.unit_cube() -> Cell {
+  claim every site: Triple { result.reaches(site) } by { reaches_by(result, site, site) }
+
+  Cell { a: Vector(1, 0, 0), b: Vector(0, 1, 0), c: Vector(0, 0, 1) }
+}
+
+// This is negative for a left-handed cell.
+pub fn Cell.volume(self) -> Integer { @a.cross(@b).dot(@c) }
+
+// Enlarges the cell, so that it reaches just those of its sites that obey the rule.
+pub fn Cell.restrict(edit self, rule: Congruence) {
+  claim every site: Triple {
+    @reaches(site) == ((old self).reaches(site) and rule.holds(site))
+  }
+
+  // Once b and c are perpendicular to the weights, the rule is only about the steps along a.
+  @make_b_perpendicular(rule.weights)
+  @swap_b_and_c()
+  @make_b_perpendicular(rule.weights)
+  @stretch_a(rule)
+}
+
+// Runs Euclid's algorithm on how far a and b extend along the direction.
+fn Cell.make_b_perpendicular(edit self, direction: Vector) {
+  claim @has_same_sites(old self) and @c == old @c
+  claim direction.value().dot(@b.value()) == 0
+
+  while not direction.dot(@b).is_zero() {
+    invariant @has_same_sites(old self) and @c == old @c
+
+    @swap_a_and_b()
+    @add_a_to_b(divide_to_nearest(direction.dot(@b), direction.dot(@a)).neg())
+  }
+}
+
+// Replaces a by its least multiple that obeys the rule.
+fn Cell.stretch_a(edit self, rule: Congruence) {
+  proved require rule.weights.value().dot(@b.value()) == 0
+  proved require rule.weights.value().dot(@c.value()) == 0
+  claim every site: Triple {
+    @reaches(site) == ((old self).reaches(site) and rule.holds(site))
+  }
+
+  factor = gcd(rule.weights.dot(@a), rule.modulus)
+  period = divide_exactly(rule.modulus, factor)
+  @a = @a.times(period)
+  proof stretching_restricts(old self, self, rule, factor.value(), period.value())
+}
+
+// The moves below choose other edges for the same lattice.
+
+fn Cell.swap_a_and_b(edit self) {
+  claim @has_same_sites(old self)
+  claim self == Cell { a: old @b, b: old @a, c: old @c }
+
+  swap(edit @a, edit @b)
+  proof swapping_keeps_sites(old self, self)
+}
+
+fn Cell.swap_b_and_c(edit self) {
+  claim @has_same_sites(old self)
+  claim self == Cell { a: old @a, b: old @c, c: old @b }
+
+  swap(edit @b, edit @c)
+  proof swapping_keeps_sites(old self, self)
+}
+
+fn Cell.add_a_to_b(edit self, times: Integer) {
+  claim @has_same_sites(old self)
+
+  @b = @b.plus(@a.times(times))
+  proof shearing_keeps_sites(old self, self, times.value(), 0, 0)
+}

@@ -1,0 +1,127 @@
+part of cell
+
+proof fn reaches_by(cell: Cell, site: Triple, steps: Triple) {
+  require cell.site_at(steps) == site
+  claim cell.reaches(site)
+}
+
+proof fn shows_same_sites(one: Cell, other: Cell) {
+  require every steps: Triple { other.reaches(one.site_at(steps)) }
+  require every steps: Triple { one.reaches(other.site_at(steps)) }
+  claim other.has_same_sites(one)
+}
+
+proof fn swapping_keeps_sites(start: Cell, end: Cell) {
+  require end == Cell { a: start.b, b: start.a, c: start.c }
+    or end == Cell { a: start.a, b: start.c, c: start.b }
+  claim end.has_same_sites(start)
+
+  swapping_loses_no_site(start, end)
+  swapping_loses_no_site(end, start)
+  shows_same_sites(start, end)
+}
+
+proof fn swapping_loses_no_site(start: Cell, end: Cell) {
+  require end == Cell { a: start.b, b: start.a, c: start.c }
+    or end == Cell { a: start.a, b: start.c, c: start.b }
+  claim every steps: Triple { end.reaches(start.site_at(steps)) } by {
+    if end == (Cell { a: start.b, b: start.a, c: start.c }) {
+      reaches_by(end, start.site_at(steps), Triple { x: steps.y, y: steps.x, z: steps.z })
+    } else {
+      reaches_by(end, start.site_at(steps), Triple { x: steps.x, y: steps.z, z: steps.y })
+    }
+  }
+}
+
+// Whether `end` is `start` with multiples of its earlier edges added to its later ones.
+spec fn is_shear(start: Cell, end: Cell, a_to_b: Int, a_to_c: Int, b_to_c: Int) -> Bool {
+  (a, b, c) = (start.a.value(), start.b.value(), start.c.value())
+  end.a.value() == a
+    and end.b.value() == b.plus(a.times(a_to_b))
+    and end.c.value() == c.plus(a.times(a_to_c)).plus(b.times(b_to_c))
+}
+
+proof fn shearing_keeps_sites(start: Cell, end: Cell, a_to_b: Int, a_to_c: Int, b_to_c: Int) {
+  require is_shear(start, end, a_to_b, a_to_c, b_to_c)
+  claim end.has_same_sites(start)
+
+  shearing_loses_no_site(start, end, a_to_b, a_to_c, b_to_c)
+  shearing_loses_no_site(end, start, -a_to_b, a_to_b * b_to_c - a_to_c, -b_to_c)
+  shows_same_sites(start, end)
+}
+
+proof fn shearing_loses_no_site(start: Cell, end: Cell, a_to_b: Int, a_to_c: Int, b_to_c: Int) {
+  require is_shear(start, end, a_to_b, a_to_c, b_to_c)
+  claim every steps: Triple { end.reaches(start.site_at(steps)) } by {
+    y = steps.y - b_to_c * steps.z
+    reaches_by(end, start.site_at(steps), Triple {
+      x: steps.x - a_to_b * y - a_to_c * steps.z,
+      y,
+      z: steps.z,
+    })
+  }
+}
+
+proof fn leaves_no_remainder(number: Int, quotient: Int, divisor: Int) {
+  require divisor > 0, number == quotient * divisor
+  claim number % divisor == 0
+
+  division_is_unique(max(number, -number), divisor, max(quotient, -quotient), 0)
+}
+
+// Steps of one size add up to a multiple of the modulus once in each period.
+proof fn repeats_with_period(count: Int, size: Int, modulus: Int, factor: Int, period: Int) {
+  require modulus > 0, period > 0, is_gcd(factor, size, modulus), period * factor == modulus
+  claim (count * size % modulus == 0) == (count % period == 0)
+
+  if count % period == 0 {
+    prove count == count / period * period
+    prove every times: Multipliers {
+      if size == times.a * factor { count * size % modulus == 0 }
+    } by {
+      leaves_no_remainder(count * size, count / period * times.a, modulus)
+    }
+  } else if count * size % modulus == 0 {
+    laps = count * size / modulus
+    prove count * size == laps * modulus
+    prove every times: Multipliers {
+      if factor == times.a * size + times.b * modulus { count % period == 0 }
+    } by {
+      prove count * factor == (times.a * laps + times.b * count) * period * factor
+      leaves_no_remainder(count, times.a * laps + times.b * count, period)
+    }
+  }
+}
+
+proof fn stretching_restricts(start: Cell, end: Cell, rule: Congruence, factor: Int, period: Int) {
+  require rule.weights.value().dot(start.b.value()) == 0
+  require rule.weights.value().dot(start.c.value()) == 0
+  require is_gcd(factor, rule.weights.value().dot(start.a.value()), rule.modulus.value())
+  require period * factor == rule.modulus.value()
+  require end.a.value() == start.a.value().times(period), end.b == start.b, end.c == start.c
+  claim every site: Triple {
+    end.reaches(site) == (start.reaches(site) and rule.holds(site))
+  }
+
+  size = rule.weights.value().dot(start.a.value())
+  prove period > 0
+  prove every steps: Triple { rule.holds(start.site_at(steps)) == (steps.x % period == 0) } by {
+    prove rule.weights.value().dot(start.site_at(steps)) == steps.x * size
+    repeats_with_period(steps.x, size, rule.modulus.value(), factor, period)
+  }
+
+  prove every steps: Triple {
+    start.reaches(end.site_at(steps)) and rule.holds(end.site_at(steps))
+  } by {
+    reaches_by(start, end.site_at(steps), Triple { ..steps, x: steps.x * period })
+    leaves_no_remainder(steps.x * period, steps.x, period)
+    prove rule.holds(start.site_at(Triple { ..steps, x: steps.x * period }))
+  }
+
+  prove every steps: Triple {
+    if rule.holds(start.site_at(steps)) { end.reaches(start.site_at(steps)) }
+  } by {
+    prove steps.x == steps.x / period * period
+    reaches_by(end, start.site_at(steps), Triple { ..steps, x: steps.x / period })
+  }
+}
