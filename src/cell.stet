@@ -34,6 +34,11 @@ pub fn Cell.unit_cube() -> Cell {
   Cell { a: Vector(1, 0, 0), b: Vector(0, 1, 0), c: Vector(0, 0, 1) }
 }
 
+pub fn Cell.site(self, along_a: Int, along_b: Int, along_c: Int) -> Vector {
+  steps = Vector(along_a, along_b, along_c)
+  @a.times(steps.x).plus(@b.times(steps.y)).plus(@c.times(steps.z))
+}
+
 // This is negative for a left-handed cell.
 pub fn Cell.volume(self) -> Integer { @a.cross(@b).dot(@c) }
 
@@ -77,6 +82,60 @@ fn Cell.stretch_a(edit self, rule: Congruence) {
   proof stretching_restricts(old self, self, rule, factor.value(), period.value())
 }
 
+// Chooses the shortest edges that reach the same sites, shortest first and right-handed. This is
+// Minkowski reduction.
+pub fn Cell.shorten(edit self) {
+  claim @has_same_sites(old self)
+
+  loop {
+    invariant @has_same_sites(old self)
+
+    @sort_edges()
+    if not @shorten_b() and not @shorten_c() { break }
+  }
+
+  @choose_signs()
+}
+
+fn Cell.sort_edges(edit self) {
+  claim @has_same_sites(old self)
+
+  if @b.is_shorter_than(@a) { @swap_a_and_b() }
+  if @c.is_shorter_than(@b) { @swap_b_and_c() }
+  if @b.is_shorter_than(@a) { @swap_a_and_b() }
+}
+
+// How many times to add the step to make the edge shortest. It's 0 unless the edge gets strictly
+// shorter, which is why `shorten` ends.
+fn steps_to_shorten(edge: Vector, step: Vector) -> Integer {
+  divide_to_nearest(edge.dot(step), step.squared_length()).neg()
+}
+
+// Returns false if b is already as short as a can make it.
+fn Cell.shorten_b(edit self) -> Bool {
+  claim @has_same_sites(old self)
+
+  times = steps_to_shorten(@b, @a)
+  @add_a_to_b(times)
+  not times.is_zero()
+}
+
+// Returns false if c is already as short as a and b can make it. Once those two are short, only
+// they, their sum and their difference need to be tried.
+fn Cell.shorten_c(edit self) -> Bool {
+  claim @has_same_sites(old self)
+
+  for (along_a, along_b) in [(1, 0), (0, 1), (1, 1), (1, -1)] {
+    times = steps_to_shorten(@c, @site(along_a, along_b, 0))
+    if not times.is_zero() {
+      @add_to_c(times.mul_int(along_a), times.mul_int(along_b))
+      return true
+    }
+  }
+
+  false
+}
+
 // The moves below choose other edges for the same lattice.
 
 fn Cell.swap_a_and_b(edit self) {
@@ -100,4 +159,20 @@ fn Cell.add_a_to_b(edit self, times: Integer) {
 
   @b = @b.plus(@a.times(times))
   proof shearing_keeps_sites(old self, self, times.value(), 0, 0)
+}
+
+fn Cell.add_to_c(edit self, times_a: Integer, times_b: Integer) {
+  claim @has_same_sites(old self)
+
+  @c = @c.plus(@a.times(times_a)).plus(@b.times(times_b))
+  proof shearing_keeps_sites(old self, self, 0, times_a.value(), times_b.value())
+}
+
+fn Cell.choose_signs(edit self) {
+  claim @has_same_sites(old self)
+
+  if @a.leading_sign() < 0 { @a = @a.negated() }
+  if @b.leading_sign() < 0 { @b = @b.negated() }
+  if @volume().negative { @c = @c.negated() }
+  proof reversing_keeps_sites(old self, self)
 }

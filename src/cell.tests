@@ -1,3 +1,5 @@
+import arrays
+
 // Solves for the steps along each edge by Cramer's rule, and tests that they're whole.
 fn Cell.contains(self, site: Vector) -> Bool {
   [Cell { ..self, a: site }, Cell { ..self, b: site }, Cell { ..self, c: site }].all(
@@ -22,4 +24,28 @@ test "a restricted cell reaches just the sites that obey the rule" (
       }
     }
   }
+}
+
+test "a shortened cell has the same sites, and no shorter edges" (edges: [(i16, i16, i16); 3]) {
+  [a, b, c] = arrays.map(edges, ((x, y, z)) => Vector(x, y, z))
+  original = Cell { a, b, c }
+  if original.volume().is_zero() { return }
+
+  var cell = copy original
+  cell.shorten()
+  expect cell.volume() == original.volume().abs()
+  expect [cell.a, cell.b, cell.c].all(edge => original.contains(edge))
+  expect not cell.b.is_shorter_than(cell.a) and not cell.c.is_shorter_than(cell.b)
+  for i in -2..=2 {
+    for j in -2..=2 {
+      expect j == 0 or not cell.site(i, j, 0).is_shorter_than(cell.b)
+      for k in 1..=2 { expect not cell.site(i, j, k).is_shorter_than(cell.c) }
+    }
+  }
+}
+
+test "an edge is shortened where neither of the others can do it alone" {
+  var cell = Cell { a: Vector(9, -9, 0), b: Vector(0, 9, -9), c: Vector(-8, 1, 10) }
+  cell.shorten()
+  expect cell.a == Vector(1, 1, 1)
 }

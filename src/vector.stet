@@ -37,6 +37,12 @@ pub fn Vector.times(self, n: Integer) -> Vector {
   Vector { x: @x.mul(n), y: @y.mul(n), z: @z.mul(n) }
 }
 
+pub fn Vector.negated(self) -> Vector {
+  claim result.value() == @value().times(-1)
+
+  Vector { x: @x.neg(), y: @y.neg(), z: @z.neg() }
+}
+
 pub fn Vector.dot(self, other: Vector) -> Integer {
   claim result.value() == @value().dot(other.value())
 
@@ -52,6 +58,15 @@ pub fn Vector.cross(self, other: Vector) -> Vector {
 }
 
 pub fn Vector.squared_length(self) -> Integer { @dot(self) }
+
+pub fn Vector.is_shorter_than(self, other: Vector) -> Bool {
+  @squared_length().compare(other.squared_length()) < 0
+}
+
+// The sign of the first coordinate that isn't zero, or 0 if they all are.
+pub fn Vector.leading_sign(self) -> Int {
+  if not @x.is_zero() { @x.sign() } else if not @y.is_zero() { @y.sign() } else { @z.sign() }
+}
 
 pub fn Vector.common_factor(self) -> Integer { gcd(gcd(@x, @y), @z) }
 

@@ -33,6 +33,39 @@ proof fn swapping_loses_no_site(start: Cell, end: Cell) {
   }
 }
 
+spec fn relative_sign(start: Vector, end: Vector) -> Int {
+  if end.value() == start.value() { 1 } else { -1 }
+}
+
+// Whether `end` is `start` with any of its edges reversed.
+spec fn is_reversal(start: Cell, end: Cell) -> Bool {
+  end.a.value() == start.a.value().times(relative_sign(start.a, end.a))
+    and end.b.value() == start.b.value().times(relative_sign(start.b, end.b))
+    and end.c.value() == start.c.value().times(relative_sign(start.c, end.c))
+}
+
+proof fn reversing_keeps_sites(start: Cell, end: Cell) {
+  require is_reversal(start, end)
+  claim end.has_same_sites(start)
+
+  reversing_loses_no_site(start, end)
+  reversing_loses_no_site(end, start)
+  shows_same_sites(start, end)
+}
+
+proof fn reversing_loses_no_site(start: Cell, end: Cell) {
+  require is_reversal(start, end)
+  claim every steps: Triple { end.reaches(start.site_at(steps)) } by {
+    x = steps.x * relative_sign(start.a, end.a)
+    y = steps.y * relative_sign(start.b, end.b)
+    z = steps.z * relative_sign(start.c, end.c)
+    prove end.a.value().times(x) == start.a.value().times(steps.x)
+    prove end.b.value().times(y) == start.b.value().times(steps.y)
+    prove end.c.value().times(z) == start.c.value().times(steps.z)
+    reaches_by(end, start.site_at(steps), Triple { x, y, z })
+  }
+}
+
 // Whether `end` is `start` with multiples of its earlier edges added to its later ones.
 spec fn is_shear(start: Cell, end: Cell, a_to_b: Int, a_to_c: Int, b_to_c: Int) -> Bool {
   (a, b, c) = (start.a.value(), start.b.value(), start.c.value())
