@@ -28,6 +28,14 @@ pub spec fn Cell.has_same_sites(self, other: Cell) -> Bool {
   every site: Triple { @reaches(site) == other.reaches(site) }
 }
 
+pub proof fn reaches_its_edges(cell: Cell) {
+  claim cell.reaches(cell.a.value()), cell.reaches(cell.b.value()), cell.reaches(cell.c.value())
+
+  reaches_by(cell, cell.a.value(), Triple { x: 1, y: 0, z: 0 })
+  reaches_by(cell, cell.b.value(), Triple { x: 0, y: 1, z: 0 })
+  reaches_by(cell, cell.c.value(), Triple { x: 0, y: 0, z: 1 })
+}
+
 pub fn Cell.unit_cube() -> Cell {
   claim every site: Triple { result.reaches(site) } by { reaches_by(result, site, site) }
 

@@ -4,3 +4,11 @@ import ./quaternion { Quaternion }
 pub data AnyRotation { w: Int, x: Int, y: Int, z: Int } where w != 0 or x != 0 or y != 0 or z != 0
 
 pub fn AnyRotation.quaternion(self) -> Quaternion { Quaternion(@w, @x, @y, @z) }
+
+// These have few enough sites to a cell that a test can visit them all.
+pub type Small = Int where -4 <= it <= 4
+
+pub data SmallRotation { w: Small, x: Small, y: Small, z: Small }
+  where w != 0 or x != 0 or y != 0 or z != 0
+
+pub fn SmallRotation.quaternion(self) -> Quaternion { Quaternion(@w, @x, @y, @z) }

@@ -1,0 +1,42 @@
+// Two crystals, and the lattice of sites that they share.
+import big { Integer }
+import ./cell { Cell, reaches_its_edges }
+import ./crystal { Crystal, Lattice }
+import ./integers { divide_exactly }
+import ./matrix { Matrix }
+import ./quaternion { Quaternion }
+import ./vector { Triple }
+
+pub type Bicrystal { pub readonly a: Crystal, pub readonly b: Crystal, pub readonly cell: Cell }
+  // Repeating the cell reaches every site that the crystals share, and nothing else.
+  claim every point: Triple {
+    @cell.reaches(point) == (@a.has_site(point) and @b.has_site(point))
+  }
+
+// Crystal B is crystal A, turned by the rotation.
+pub fn Bicrystal.new(lattice: Lattice, rotation: Quaternion) -> Bicrystal {
+  require not rotation.is_zero()
+  claim result.a == Crystal { lattice, axes: Matrix.of_rotation(Quaternion(1, 0, 0, 0)) }
+  claim result.b == Crystal { lattice, axes: Matrix.of_rotation(rotation) }
+
+  a = Crystal { lattice, axes: Matrix.of_rotation(Quaternion(1, 0, 0, 0)) }
+  b = Crystal { lattice, axes: Matrix.of_rotation(rotation) }
+  var cell = a.primitive_cell()
+  b.intersect(edit cell)
+  cell.shorten()
+  Bicrystal { a, b, cell }
+}
+
+// Σ: one in this many of each crystal's sites is shared.
+pub fn Bicrystal.sigma(self) -> Integer {
+  divide_exactly(@cell.volume(), @a.primitive_cell().volume())
+}
+
+// Every vector of the shared cell has whole-number coordinates in both crystals.
+pub proof fn edges_are_sites_of_both(pair: Bicrystal) {
+  claim every edge in [pair.cell.a, pair.cell.b, pair.cell.c] {
+    pair.a.has_site(edge.value()) and pair.b.has_site(edge.value())
+  }
+
+  reaches_its_edges(pair.cell)
+}
