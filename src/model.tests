@@ -64,3 +64,24 @@ pub fn cube_of_points(low: Int, high: Int) -> List<Point> {
 
   points
 }
+
+// The 24 rotations of a cube are those that share every site. Each is here twice, as q and -q.
+pub const cube_turns: List<Turn> = [-1, 0, 1]
+  .flat_map(w => cube_of_points(-1, 1).map(axis => [w, axis[0], axis[1], axis[2]]))
+  .filter(turn => norm(turn) > 0 and sigma(turn) == 1)
+
+// Tries every symmetry on each crystal, in both orders, and keeps the smallest turn.
+pub fn disorientation(turn: Turn) -> Turn {
+  var descriptions = List<Turn>()
+  for start in [turn, [-turn[0], turn[1], turn[2], turn[3]]] {
+    for left in cube_turns {
+      for right in cube_turns { descriptions.push(multiply(multiply(left, start), right)) }
+    }
+  }
+
+  standard = descriptions.filter(q => q[0] >= 0 and q[1] >= q[2] >= q[3] >= 0)
+  [w, x, y, z] =
+    standard.max_by(q => q[0] * q[0] * (16 * norm(turn) / norm(q))) else panic("no standard form")
+  factor = common_factor([w, x, y, z])
+  [w / factor, x / factor, y / factor, z / factor]
+}

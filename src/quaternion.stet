@@ -1,6 +1,8 @@
 // Whole-number quaternions. These are exactly the rotations under which two cubic crystals share a
 // lattice of sites.
 import big { Integer }
+import ./integers { divide_exactly, gcd }
+import ./vector { Vector }
 
 // A turn about the axis [x y z] by 2 atan(|x y z| / w). Its multiples are the same rotation.
 pub data Quaternion { w: Integer, x: Integer, y: Integer, z: Integer }
@@ -44,4 +46,30 @@ pub fn Quaternion.is_zero(self) -> Bool {
   claim result or @value().norm() > 0
 
   @w.is_zero() and @x.is_zero() and @y.is_zero() and @z.is_zero()
+}
+
+pub fn Quaternion.axis(self) -> Vector { Vector { x: @x, y: @y, z: @z } }
+
+pub fn Quaternion.norm(self) -> Integer { @w.mul(@w).add(@axis().squared_length()) }
+
+// The angle of the turn about `axis`, from 0 to 360 degrees.
+pub fn Quaternion.degrees(self) -> F64 {
+  sine = @share_of_norm(@axis().squared_length()).sqrt()
+  cosine = @share_of_norm(@w.mul(@w)).sqrt() * F64(@w.sign())
+  2.0 * sine.atan2(cosine).to_degrees()
+}
+
+// Dividing first lets the numbers be too large for floats.
+fn Quaternion.share_of_norm(self, part: Integer) -> F64 {
+  part.divide_to_float(@norm()) else panic("a rotation isn't zero")
+}
+
+pub fn Quaternion.in_lowest_terms(self) -> Quaternion {
+  factor = gcd(gcd(@w, @x), gcd(@y, @z))
+  Quaternion {
+    w: divide_exactly(@w, factor),
+    x: divide_exactly(@x, factor),
+    y: divide_exactly(@y, factor),
+    z: divide_exactly(@z, factor),
+  }
 }
