@@ -1,0 +1,60 @@
+// The classification of a boundary, and its usual name, such as Σ13b.
+import big { Integer }
+import ./matrix { Matrix }
+import ./quaternion { Quaternion }
+import ./symmetry
+
+// All the rotations that describe one boundary.
+pub type Class { pub readonly disorientation: Quaternion }
+
+const letters = "abcdefghijklmnopqrstuvwxyz"
+
+// At least 24 Σ rotations have each Σ, and at most 24 × 24 × 2 are in one class. So a larger Σ has
+// more classes than there are letters.
+const max_lettered_sigma = 48 * letters.size
+
+pub fn Class.of_rotation(rotation: Quaternion) -> Class {
+  require not rotation.is_zero()
+
+  Class { disorientation: symmetry.disorientation(rotation) }
+}
+
+// In cubic crystals, Σ is the denominator of the rotation's matrix.
+pub fn Class.sigma(self) -> Integer { Matrix.of_rotation(@disorientation).denominator }
+
+// The order of the published tables within one Σ: by angle, and then by axis.
+pub fn Class.comes_before(self, other: Class) -> Bool {
+  (p, q) = (@disorientation, other.disorientation)
+  by_angle = q.w.pow(2).mul(p.norm()).compare(p.w.pow(2).mul(q.norm()))
+  (by_angle, p.x.compare(q.x), p.y.compare(q.y), p.z.compare(q.z)) < (0, 0, 0, 0)
+}
+
+// A letter tells the classes of one Σ apart, if there are from 2 to 26 of them.
+pub fn Class.name(self) -> Text {
+  if @sigma().to_int() is some(sigma) and sigma <= max_lettered_sigma {
+    classes = classes_with(sigma)
+    if 2 <= classes.size <= letters.size {
+      return "Σ{sigma}{Char(letters[classes.count(other => other.comes_before(self))])}"
+    }
+  }
+
+  "Σ{@sigma()}"
+}
+
+// Each class has a quaternion whose norm is Σ itself, so this tries every sum of four squares.
+fn classes_with(sigma: Int) -> List<Class> {
+  var classes = List<Class>()
+  for w in 1..=sigma.isqrt() {
+    for x in 0..=w {
+      for y in 0..=x {
+        for z in 0..=y {
+          if w * w + x * x + y * y + z * z == sigma and w.gcd(x).gcd(y).gcd(z) == 1 {
+            classes.push_unique(Class.of_rotation(Quaternion(w, x, y, z)))
+          }
+        }
+      }
+    }
+  }
+
+  classes
+}
