@@ -80,6 +80,9 @@ pub fn Vector.divided_exactly(self, factor: Integer) -> Vector {
   }
 }
 
+// The shortest whole-number vector in the same direction.
+pub fn Vector.in_lowest_terms(self) -> Vector { @divided_exactly(@common_factor()) }
+
 expect Vector(1, 2, 3).dot(Vector(4, -5, 6)).to_int() == 12
 expect Vector(1, 2, 3).cross(Vector(4, 5, 6)) == Vector(-3, 6, -3)
 expect Vector(0, -6, 9).common_factor().to_int() == 3

@@ -1,0 +1,87 @@
+// What the command prints.
+import big { Integer }
+import unicode
+import ./bicrystal { Bicrystal }
+import ./class { Class }
+import ./crystal { Lattice }
+import ./matrix { Matrix }
+import ./quaternion { Quaternion }
+
+pub fn exact(lattice: Lattice, rotation: Quaternion) -> Text {
+  require not rotation.is_zero()
+
+  pair = Bicrystal(lattice, rotation)
+  sections = [
+    class_section(Class.of_rotation(rotation), pair),
+    matrix_section(rotation, pair.b.axes),
+    cell_section(pair),
+  ]
+  sections.join("\n")
+}
+
+fn class_section(class: Class, pair: Bicrystal) -> Text {
+  "Class:         {class.name()}, {describe(class.disorientation)}\n"
+    + "Shared sites:  {fraction(pair.sigma())}\n"
+}
+
+fn matrix_section(rotation: Quaternion, matrix: Matrix) -> Text {
+  Matrix { x, y, z, denominator } = matrix
+  over = if denominator.to_int() == 1 { "" } else { "/{denominator}" }
+  rows = [[x.x, y.x, z.x], [x.y, y.y, z.y], [x.z, y.z, z.z]]
+  section(
+    "Rotation from crystal A to B: {describe(rotation)}",
+    rows.map(row => row.map(entry => "{entry}{over}")),
+  )
+}
+
+fn cell_section(pair: Bicrystal) -> Text {
+  lattice = pair.a.lattice
+  var rows: List<List<Text>> = [["in A", "in B", "length"]]
+  for edge in [pair.cell.a, pair.cell.b, pair.cell.c] {
+    length = root_over(edge.squared_length(), lattice.units_per_edge)
+    rows.push(["[{edge}]", "[{pair.b.coordinates(edge)}]", "{length} a"])
+  }
+
+  section("Shared cell ({lattice.title} with edge a, coordinates in {lattice.unit})", rows)
+}
+
+fn section(heading: Str, rows: [List<Text>]) -> Text {
+  var text = "{heading}\n"
+  for line in unicode.format_table(rows, rows[0].map(_ => unicode.Align.right)).lines() {
+    text.add("  {line}\n")
+  }
+
+  text
+}
+
+fn describe(rotation: Quaternion) -> Text {
+  axis = rotation.axis()
+  if axis.leading_sign() == 0 { return "0°, quaternion {rotation}" }
+  "{degrees(rotation.degrees())} about [{axis.in_lowest_terms()}], quaternion {rotation}"
+}
+
+// Small angles get more places, so that they don't read as zero.
+fn degrees(angle: F64) -> Text {
+  "{angle.to_fixed(if angle < 0.1 { 9 } else { 4 }).without_trailing_zeros()}°"
+}
+
+fn fraction(one_in: Integer) -> Text {
+  if one_in.to_int() == 1 { "all" } else { "1/{one_in}" }
+}
+
+// Writes √square / divisor to three places. It uses no floats, since the square can be any size.
+fn root_over(square: Integer, divisor: Int) -> Text {
+  twice_thousandths = square.mul_int(2000 * 2000).magnitude.sqrt().to_integer()
+  thousandths = twice_thousandths.div_rounded(Integer.from_int(2 * divisor), :half_up)
+    else panic("a unit isn't zero")
+  digits = "{thousandths}".pad_start(4, '0')
+  "{digits.first_bytes(digits.size - 3)}.{digits.last_bytes(3)}"
+}
+
+expect root_over(Integer.from_int(2), 2) == "0.707"
+expect root_over(Integer.from_int(7), 1) == "2.646"
+expect root_over(Integer.from_int(10).pow(40), 4) == "25000000000000000000.000"
+
+expect degrees(180.0) == "180°"
+  and degrees(36.869_897) == "36.8699°"
+  and degrees(2e-6) == "0.000002°"
