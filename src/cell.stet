@@ -108,9 +108,9 @@ pub fn Cell.shorten(edit self) {
 fn Cell.sort_edges(edit self) {
   claim @has_same_sites(old self)
 
-  if @b.is_shorter_than(@a) { @swap_a_and_b() }
-  if @c.is_shorter_than(@b) { @swap_b_and_c() }
-  if @b.is_shorter_than(@a) { @swap_a_and_b() }
+  if @b.comes_before(@a) { @swap_a_and_b() }
+  if @c.comes_before(@b) { @swap_b_and_c() }
+  if @b.comes_before(@a) { @swap_a_and_b() }
 }
 
 // How many times to add the step to make the edge shortest. It's 0 unless the edge gets strictly

@@ -73,6 +73,9 @@ pub fn Crystal.coordinates(self, site: Vector) -> Vector {
   @project(site).divided_exactly(@axes.denominator)
 }
 
+// The crystal's own name for the planes that are perpendicular to the normal.
+pub fn Crystal.miller_indices(self, normal: Vector) -> Vector { @project(normal).in_lowest_terms() }
+
 fn Crystal.project(self, vector: Vector) -> Vector {
   Vector { x: @axes.x.dot(vector), y: @axes.y.dot(vector), z: @axes.z.dot(vector) }
 }

@@ -5,6 +5,7 @@ import ./bicrystal { Bicrystal }
 import ./class { Class }
 import ./crystal { Lattice }
 import ./matrix { Matrix }
+import ./planes
 import ./quaternion { Quaternion }
 
 pub fn exact(lattice: Lattice, rotation: Quaternion) -> Text {
@@ -15,6 +16,7 @@ pub fn exact(lattice: Lattice, rotation: Quaternion) -> Text {
     class_section(Class.of_rotation(rotation), pair),
     matrix_section(rotation, pair.b.axes),
     cell_section(pair),
+    planes_section(pair),
   ]
   sections.join("\n")
 }
@@ -43,6 +45,25 @@ fn cell_section(pair: Bicrystal) -> Text {
   }
 
   section("Shared cell ({lattice.title} with edge a, coordinates in {lattice.unit})", rows)
+}
+
+fn planes_section(pair: Bicrystal) -> Text {
+  (cell_of_a, cell_of_b) = (pair.a.primitive_cell(), pair.b.primitive_cell())
+  var rows: List<List<Text>> = [
+    ["in A", "in B", "area per shared site", "A's sites shared", "B's sites shared"],
+  ]
+  for plane in planes.densest(pair.cell) {
+    area = root_over(plane.area.squared_length(), pair.a.lattice.units_per_edge.pow(2))
+    rows.push([
+      "({pair.a.miller_indices(plane.area)})",
+      "({pair.b.miller_indices(plane.area)})",
+      "{area} a²",
+      fraction(plane.sigma(cell_of_a)),
+      fraction(plane.sigma(cell_of_b)),
+    ])
+  }
+
+  section("Most densely shared planes", rows)
 }
 
 fn section(heading: Str, rows: [List<Text>]) -> Text {

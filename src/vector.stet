@@ -63,6 +63,13 @@ pub fn Vector.is_shorter_than(self, other: Vector) -> Bool {
   @squared_length().compare(other.squared_length()) < 0
 }
 
+// The order in which vectors are listed: shortest first, and then nearest to the x and y axes.
+pub fn Vector.comes_before(self, other: Vector) -> Bool {
+  by_length = @squared_length().compare(other.squared_length())
+  by_axes = (other.x.magnitude.compare(@x.magnitude), other.y.magnitude.compare(@y.magnitude))
+  (by_length, by_axes) < (0, (0, 0))
+}
+
 // The sign of the first coordinate that isn't zero, or 0 if they all are.
 pub fn Vector.leading_sign(self) -> Int {
   if not @x.is_zero() { @x.sign() } else if not @y.is_zero() { @y.sign() } else { @z.sign() }

@@ -1,0 +1,69 @@
+import ./bicrystal { Bicrystal }
+import ./crystal { Lattice }
+import ./model { Point }
+import ./quaternion { Quaternion }
+import ./samples { AnyRotation, SmallRotation }
+
+test "a twin's densest plane is its mirror, where every site is shared" {
+  (lattice, mirror) = each((Lattice.sc, "1 1 1"), (Lattice.fcc, "1 1 1"), (Lattice.bcc, "2 -1 -1"))
+  pair = Bicrystal(lattice, Quaternion(3, 1, 1, 1))
+  plane = densest(pair.cell)[0]
+  expect "{pair.a.miller_indices(plane.area)}" == mirror
+  expect [pair.a, pair.b].all(crystal => plane.sigma(crystal.primitive_cell()).to_int() == 1)
+}
+
+test "where (1 0 0) meets (2 -1 2), a third of one's sites are all of the other's" {
+  pair = Bicrystal(:sc, Quaternion(3, 1, 1, 1))
+  plane = Plane { area: Vector(3, 0, 0) }
+  expect densest(pair.cell).has(plane)
+  expect pair.b.miller_indices(plane.area) == Vector(2, -1, 2)
+  expect plane.sigma(pair.a.primitive_cell()).to_int() == 3
+  expect plane.sigma(pair.b.primitive_cell()).to_int() == 1
+}
+
+// Finds the least area that two of the sites span in each plane, and keeps the six smallest with
+// their ties.
+fn smallest_areas(sites: [Point]) -> Set<Text> {
+  var least = Map<Point, Point>()
+  for p in sites {
+    for q in sites {
+      area = [p[1] * q[2] - p[2] * q[1], p[2] * q[0] - p[0] * q[2], p[0] * q[1] - p[1] * q[0]]
+      [x, y, z] = area
+      if (x, y, z) <= (0, 0, 0) { continue }
+      factor = model.common_factor(area)
+      edit known = least.get_or_insert([x / factor, y / factor, z / factor], area)
+      if model.norm(area) < model.norm(known) { known = area }
+    }
+  }
+
+  limit = least.values().map(area => model.norm(area)).sorted()[5]
+  Set.of(
+    least.values()
+      .filter(area => model.norm(area) <= limit)
+      .map(area => "{area[0]} {area[1]} {area[2]}")
+  )
+}
+
+test "agrees with trying every pair of nearby shared sites" (
+  lattice: Lattice,
+  sample: SmallRotation,
+) {
+  reach = 9 * lattice.units_per_edge
+  sites = model.cube_of_points(-reach, reach)
+    .filter(point => point[0] >= 0 and model.is_shared(lattice, sample, point))
+  nearest = sites.sorted_by(site => model.norm(site))
+
+  planes = densest(Bicrystal(lattice, sample.quaternion()).cell)
+  expected = smallest_areas(nearest.first_items(150))
+  expect planes.size == expected.size and planes.all(plane => expected.has("{plane.area}"))
+  for at in 1..planes.size {
+    expect not planes[at].area.is_shorter_than(planes[at - 1].area)
+  }
+}
+
+test "a long, thin cell's planes are found however far apart their densities are" {
+  // The mirror plane of this half turn is a thousand times as dense as any other.
+  planes = densest(Bicrystal(:sc, Quaternion(0, 1_000_003, 777_777, 123_457)).cell)
+  expect planes[0].area == Vector(1_000_003, 777_777, 123_457)
+  expect planes.size >= listed_count
+}
