@@ -23,7 +23,6 @@ pub fn Bicrystal.new(lattice: Lattice, rotation: Quaternion) -> Bicrystal {
   b = Crystal { lattice, axes: Matrix.of_rotation(rotation) }
   var cell = a.primitive_cell()
   b.intersect(edit cell)
-  cell.shorten()
   Bicrystal { a, b, cell }
 }
 

@@ -50,7 +50,8 @@ pub fn Cell.site(self, along_a: Int, along_b: Int, along_c: Int) -> Vector {
 // This is negative for a left-handed cell.
 pub fn Cell.volume(self) -> Integer { @a.cross(@b).dot(@c) }
 
-// Enlarges the cell, so that it reaches just those of its sites that obey the rule.
+// Enlarges the cell, so that it reaches just those of its sites that obey the rule. It's left with
+// the shortest edges that do.
 pub fn Cell.restrict(edit self, rule: Congruence) {
   claim every site: Triple {
     @reaches(site) == ((old self).reaches(site) and rule.holds(site))
@@ -61,6 +62,9 @@ pub fn Cell.restrict(edit self, rule: Congruence) {
   @swap_b_and_c()
   @make_b_perpendicular(rule.weights)
   @stretch_a(rule)
+
+  // Without this, the edges would have several times as many digits after each rule.
+  @shorten()
 }
 
 // Runs Euclid's algorithm on how far a and b extend along the direction.

@@ -62,7 +62,6 @@ pub fn Crystal.primitive_cell(self) -> Cell {
 
   var cell = Cell.unit_cube()
   @intersect(edit cell)
-  cell.shorten()
   cell
 }
 
