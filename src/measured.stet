@@ -1,0 +1,52 @@
+// A rotation that was measured, and so is known only roughly.
+import arrays
+
+// A quaternion w x y z of length 1.
+pub type Measured { pub readonly parts: [F64; 4] }
+
+pub table Invalid | message: LogLine {
+  not_finite      | "a measured rotation needs finite numbers"
+  zero_axis       | "the axis can't be zero"
+  zero_quaternion | "the quaternion can't be zero"
+}
+
+// Deviations are rounded to this many places of a degree. That hides the floats' own error, which
+// would otherwise decide whether 61° is within 1° of 60°.
+pub const deviation_places = 9
+
+pub fn Measured.from_axis_angle(axis: [F64; 3], degrees: F64) -> Measured {
+  if not degrees.is_finite() { fail Invalid.not_finite }
+  [x, y, z] = normalized(axis) else fail Invalid.zero_axis
+  half = (degrees % 360.0).to_radians() / 2.0
+  Measured { parts: [half.cos(), x * half.sin(), y * half.sin(), z * half.sin()] }
+}
+
+pub fn Measured.from_quaternion(parts: [F64; 4]) -> Measured {
+  Measured { parts: normalized(parts) else fail Invalid.zero_quaternion }
+}
+
+// Scales a vector to length 1. Returns none if it's zero.
+fn normalized<n>(parts: [F64; n]) -> [F64; n]? {
+  if not parts.all(part => part.is_finite()) { fail Invalid.not_finite }
+  var largest = 0.0
+  for part in parts { largest = max(largest, part.abs()) }
+  if largest == 0.0 { return none }
+
+  // Dividing by the largest first keeps the squares from overflowing or vanishing.
+  scaled = arrays.map(parts, part => part / largest)
+  length = scaled.sum(part => part * part).sqrt()
+  arrays.map(scaled, part => part / length)
+}
+
+// The angle in degrees of the turn from this rotation to a whole-number quaternion's.
+pub fn Measured.deviation(self, exact: [Int; 4]) -> F64 {
+  var along = 0.0, squared_across = 0.0
+  for at in 0..4 { along += F64(exact[at]) * @parts[at] }
+  for at in 0..4 {
+    across = F64(exact[at]) - along * @parts[at]
+    squared_across += across * across
+  }
+
+  // An arc cosine would lose half of a small angle's digits.
+  (2.0 * squared_across.sqrt().atan2(along.abs())).to_degrees().round_to(deviation_places)
+}
