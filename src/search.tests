@@ -1,0 +1,93 @@
+import random
+import ./model { Turn }
+
+fn name_near(axis: [F64; 3], degrees: F64, tolerance: Tolerance) -> Text {
+  found = simplest_match(Measured.from_axis_angle(axis, degrees), tolerance)
+  Class.of_rotation(found.rotation()).name()
+}
+
+fn measure(turn: Turn) -> Measured {
+  Measured.from_quaternion(arrays.map(turn, part => F64(part)))
+}
+
+test "a denser lattice beats a nearer one" {
+  // About [1 0 0], Σ17a is at 28.07°, Σ13a at 22.62° and Σ5 at 36.87°.
+  (tolerance, name) = each((0.1, "Σ17a"), (6.0, "Σ13a"), (9.0, "Σ5"), (28.0, "Σ1"), (180.0, "Σ1"))
+  expect name_near([1.0, 0.0, 0.0], 28.0, tolerance) == name
+}
+
+test "the tolerance includes its limit, and nothing past it" {
+  off = F64(each(-5..=5))
+  if off == 0.0 { return }
+  expect name_near([1.0, 1.0, 1.0], 60.0 + off, off.abs()) == "Σ3"
+  expect name_near([1.0, 1.0, 1.0], 60.0 + off, off.abs() - 1e-9) != "Σ3"
+}
+
+test "between Σ27a and Σ27b the nearer wins, and a dead heat goes to Σ27a however it's described" {
+  symmetry = each(model.cube_turns)
+  (weight_of_b, name) = each((0.999, "Σ27a"), (1.0, "Σ27a"), (1.001, "Σ27b"))
+  a = measure(model.multiply(symmetry, [5, 1, 1, 0])).parts
+  b = measure(model.multiply(symmetry, [7, 2, 1, 0])).parts
+  between = Measured.from_quaternion(arrays.map([0, 1, 2, 3], at => a[at] + weight_of_b * b[at]))
+  expect Class.of_rotation(simplest_match(between, 5.64).rotation()).name() == name
+}
+
+const model_error = 0.000_01
+
+// The model's deviation, by the textbook's formula. It's within `model_error` degrees.
+fn degrees_between(p: Turn, q: Turn) -> F64 {
+  dot = p[0] * q[0] + p[1] * q[1] + p[2] * q[2] + p[3] * q[3]
+  2.0 * (F64(dot * dot) / F64(model.norm(p) * model.norm(q))).sqrt().acos().to_degrees()
+}
+
+type Hundredths = Int where 500 <= it <= 18_000
+
+test "agrees with trying every short quaternion" (parts: [i16; 4], hundredths: Hundredths) {
+  turn = arrays.map(parts, part => Int(part))
+  if model.norm(turn) > 0 { expect_best_of_all(turn, F64(hundredths) / 100.0) }
+}
+
+test "agrees with trying every short quaternion, at narrow tolerances" {
+  var rng = random.new(each(0..40))
+  turn = arrays.map([0; 4], _ => rng.below(20_001) - 10_000)
+  expect_best_of_all(turn, 0.5 + 3.0 * rng.float())
+}
+
+fn expect_best_of_all(turn: Turn, tolerance: Tolerance) {
+  found = simplest_match(measure(turn), tolerance)
+  expect found.sigma == model.sigma(found.parts)
+  expect found.deviation <= tolerance
+  expect (found.deviation - degrees_between(turn, found.parts)).abs() < model_error
+
+  reach = (4 * found.sigma).isqrt()
+  max_distance = F64(reach) * tolerance.to_radians() / 2.0 + 1.0
+  for [x, y, z] in model.cube_of_points(-reach, reach) {
+    // If these three parts are already too far from the measurement's line, no w can help.
+    cross = [y * turn[3] - z * turn[2], z * turn[1] - x * turn[3], x * turn[2] - y * turn[1]]
+    if F64(model.norm(cross)) > max_distance.powi(2) * F64(model.norm(turn[1..])) { continue }
+    for w in 0..=reach {
+      rival = [w, x, y, z]
+      if not (0 < model.norm(rival) <= 4 * found.sigma) { continue }
+      deviation = degrees_between(turn, rival)
+      if deviation + model_error <= tolerance {
+        expect (found.sigma, found.deviation) <= (model.sigma(rival), deviation + model_error)
+      }
+    }
+  }
+}
+
+test "every description of a measurement gets the same class" (
+  parts: [i8; 4],
+  left: u8,
+  right: u8,
+) {
+  turn = arrays.map(parts, part => Int(part))
+  if model.norm(turn) == 0 { return }
+  other =
+    model.multiply(model.multiply(model.cube_turns[left % 48], turn), model.cube_turns[right % 48])
+  for tolerance in [0.05, 2.0, 10.0] {
+    (first, second) =
+      (simplest_match(measure(turn), tolerance), simplest_match(measure(other), tolerance))
+    expect Class.of_rotation(first.rotation()) == Class.of_rotation(second.rotation())
+  }
+}
