@@ -3,8 +3,10 @@ import big { Integer }
 import cli
 import io
 import ./crystal { Lattice }
+import ./measured { Invalid, Measured }
 import ./quaternion { Quaternion }
 import ./report
+import ./search { Tolerance }
 
 // Finds the sites that two rotated cubic crystals share.
 data Options {
@@ -14,15 +16,43 @@ data Options {
 
 type Command =
   | exact(w: Integer, x: Integer, y: Integer, z: Integer)  // describe a whole-number quaternion
+  | near(Measurement)  // find the simplest exact match for a measured rotation
+
+data Measurement {
+  angle: F64?,                        // the angle of the rotation
+  axis: (F64, F64, F64)?,             // its axis, in the first crystal
+  quaternion: (F64, F64, F64, F64)?,  // the rotation, in place of an angle and an axis
+  tolerance: Tolerance,               // how far the match may be from the rotation
+}
 
 Options is cli.Cli { lattice as "-l --lattice", command as "COMMAND" }
+
+Measurement is cli.Cli {
+  angle as "--angle DEGREES"
+  axis as "--axis U V W"
+  quaternion as "--quaternion W X Y Z"
+  tolerance as "-t --tolerance DEGREES"
+}
+
+fn Measurement.rotation(self) -> Measured {
+  match (@angle, @axis, @quaternion) {
+    (some(angle), some((u, v, w)), none) => Measured.from_axis_angle([u, v, w], angle)
+    (none, none, some((w, x, y, z))) => Measured.from_quaternion([w, x, y, z])
+    else => fail cli.invalid("csl", "give either --angle and --axis, or --quaternion")
+  }
+}
 
 fn run(options: Options) -> Text {
   match options.command {
     :exact(w, x, y, z) => {
       rotation = Quaternion { w, x, y, z }
-      if rotation.is_zero() { fail cli.invalid("csl", "the quaternion can't be zero") }
+      if rotation.is_zero() { fail cli.invalid("csl", Invalid.zero_quaternion.message) }
       report.exact(options.lattice, rotation)
+    }
+    :near(measurement) => {
+      rotation = measurement.rotation() catch Invalid(why) { fail cli.invalid("csl", why.message) }
+      found = search.simplest_match(rotation, measurement.tolerance)
+      report.near(options.lattice, found, measurement.tolerance)
     }
   }
 }

@@ -29,3 +29,43 @@ test "a quaternion that isn't a whole-number rotation is refused" with scenarios
     expect run_command("exact 3 1 1") == refusal("too few arguments for W X Y Z: expected 4")
   })
 }
+
+test "a measured twin gets its deviation, and then the exact twin's report" with scenarios {
+  with_tool(() => {
+    expect run_command("near --angle 59.4 --axis 1 1 1 --tolerance 2 --lattice fcc")
+      == CommandResult { stdout: "Deviation:     0.6°, within the tolerance of 2°\n{twin_report}" }
+    expect run_command("-l fcc near --quaternion 0.9 0.3 0.3 0.3 -t 0.000001") == CommandResult {
+      stdout: "Deviation:     0°, within the tolerance of 0.000001°\n{twin_report}",
+    }
+  })
+}
+
+test "a match is given in the axes that it was measured in" with scenarios {
+  with_tool(() => {
+    expect run_command("near --angle 179 --axis 1 -2 1 -t 1").stdout
+      .ends_with(run_command("exact 0 1 -2 1").stdout)
+  })
+}
+
+test "a measurement that isn't one rotation and a tolerance is refused" with scenarios {
+  with_tool(() => {
+    for rotation in [
+      "",
+      "--angle 5",
+      "--axis 1 0 0",
+      "--angle 5 --axis 1 0 0 --quaternion 1 0 0 0",
+    ] {
+      expect run_command("near -t 1 {rotation}")
+        == refusal("give either --angle and --axis, or --quaternion")
+    }
+
+    for tolerance in ["0", "-1", "0.0000009", "180.1"] {
+      expect run_command("near --quaternion 1 0 0 0 -t {tolerance}")
+        == refusal("--tolerance: must be from 0.000001 to 180 degrees")
+    }
+
+    expect run_command("near --quaternion 1 0 0 0") == refusal("--tolerance is needed")
+    expect run_command("near --angle 5 --axis 0 0 0 -t 1") == refusal("the axis can't be zero")
+    expect run_command("near --quaternion 0 0 0 0 -t 1") == refusal("the quaternion can't be zero")
+  })
+}

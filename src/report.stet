@@ -7,6 +7,7 @@ import ./crystal { Lattice }
 import ./matrix { Matrix }
 import ./planes
 import ./quaternion { Quaternion }
+import ./search { Match, Tolerance }
 
 pub fn exact(lattice: Lattice, rotation: Quaternion) -> Text {
   require not rotation.is_zero()
@@ -19,6 +20,12 @@ pub fn exact(lattice: Lattice, rotation: Quaternion) -> Text {
     planes_section(pair),
   ]
   sections.join("\n")
+}
+
+pub fn near(lattice: Lattice, found: Match, tolerance: Tolerance) -> Text {
+  (deviation, limit) = (found.deviation.without_exponent(), tolerance.without_exponent())
+  "Deviation:     {deviation}°, within the tolerance of {limit}°\n"
+    + exact(lattice, found.rotation())
 }
 
 fn class_section(class: Class, pair: Bicrystal) -> Text {
