@@ -1,7 +1,9 @@
 // Whole-number quaternions. These are exactly the rotations under which two cubic crystals share a
 // lattice of sites.
+part proofs/quaternion
+
 import big { Integer }
-import ./integers { divide_exactly, gcd }
+import ./integers { Multipliers, divide_exactly, gcd, is_gcd }
 import ./vector { Vector }
 
 // A turn about the axis [x y z] by 2 atan(|x y z| / w). Its multiples are the same rotation.
@@ -31,6 +33,27 @@ pub spec fn Quadruple.after(self, other: Quadruple) -> Quadruple {
 pub spec fn Quadruple.conjugate(self) -> Quadruple { Quadruple { w: @w, x: -@x, y: -@y, z: -@z } }
 
 pub spec fn Quadruple.norm(self) -> Int { @w * @w + @x * @x + @y * @y + @z * @z }
+
+pub spec fn Quadruple.times(self, n: Int) -> Quadruple {
+  Quadruple { w: @w * n, x: @x * n, y: @y * n, z: @z * n }
+}
+
+pub spec fn Quadruple.dot(self, other: Quadruple) -> Int {
+  @w * other.w + @x * other.x + @y * other.y + @z * other.z
+}
+
+// The parts have no common factor just when some sum of their multiples is 1.
+pub spec fn Quadruple.is_in_lowest_terms(self) -> Bool {
+  opaque
+  any multipliers: Quadruple { @dot(multipliers) == 1 }
+}
+
+pub spec data Scale { factor: Int }
+
+pub spec fn Quadruple.scales_to(self, other: Quadruple) -> Bool {
+  opaque
+  any scale: Scale { scale.factor > 0 and @times(scale.factor) == other }
+}
 
 pub fn Quaternion.new(w: Int, x: Int, y: Int, z: Int) -> Quaternion {
   Quaternion {
@@ -65,11 +88,23 @@ fn Quaternion.share_of_norm(self, part: Integer) -> F64 {
 }
 
 pub fn Quaternion.in_lowest_terms(self) -> Quaternion {
-  factor = gcd(gcd(@w, @x), gcd(@y, @z))
-  Quaternion {
+  claim result.value().is_in_lowest_terms() and result.value().scales_to(@value())
+
+  (of_wx, of_yz) = (gcd(@w, @x), gcd(@y, @z))
+  factor = gcd(of_wx, of_yz)
+  reduced = Quaternion {
     w: divide_exactly(@w, factor),
     x: divide_exactly(@x, factor),
     y: divide_exactly(@y, factor),
     z: divide_exactly(@z, factor),
   }
+
+  proof gcd_leaves_lowest_terms(
+    @value(),
+    reduced.value(),
+    of_wx.value(),
+    of_yz.value(),
+    factor.value(),
+  )
+  reduced
 }

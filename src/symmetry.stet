@@ -1,19 +1,76 @@
 // Removes the cube's symmetries from a rotation, by the method of H. Grimmer, Acta Cryst. A30, 685
 // (1974). Turning either crystal onto itself, or swapping the two, gives up to 24 × 24 × 2
 // rotations that describe one boundary.
+part proofs/symmetry
+
 import big { Integer }
-import ./quaternion { Quaternion }
+import ./quaternion { Quadruple, Quaternion, lowest_terms_are_unique, scales_further }
+
+pub type Axis = x | y | z
+
+// A change of description. Every rotation of a cube onto itself is a series of quarter turns.
+pub type Move = turn_a(Axis) | turn_b(Axis) | swap_crystals
+
+spec fn quarter_turn(axis: Axis) -> Quadruple {
+  match axis {
+    :x => Quadruple { w: 1, x: 1, y: 0, z: 0 }
+    :y => Quadruple { w: 1, x: 0, y: 1, z: 0 }
+    :z => Quadruple { w: 1, x: 0, y: 0, z: 1 }
+  }
+}
+
+spec fn after_move(rotation: Quadruple, move: Move) -> Quadruple {
+  match move {
+    :turn_a(axis) => quarter_turn(axis).after(rotation)
+    :turn_b(axis) => rotation.after(quarter_turn(axis))
+    :swap_crystals => rotation.conjugate()
+  }
+}
+
+spec fn after_moves(rotation: Quadruple, moves: [Move]) -> Quadruple {
+  last = moves.last() else return rotation
+  after_move(after_moves(rotation, moves[..moves.size - 1]), last)
+}
+
+// Rotations that differ only by cube symmetries get the same classification. The two scales let
+// their quaternions have any lengths and signs.
+pub proof fn symmetries_keep_the_class(
+  one: Quaternion,
+  other: Quaternion,
+  moves: [Move],
+  scale: Int,
+  other_scale: Int,
+) {
+  require not one.is_zero(), not other.is_zero(), scale != 0, other_scale != 0
+  require after_moves(one.value(), moves).times(scale) == other.value().times(other_scale)
+  require disorientation(one) returns _, disorientation(other) returns _
+  claim disorientation(one) == disorientation(other)
+
+  (class, other_class) = (disorientation(one), disorientation(other))
+  moves_keep_class(class.value(), one.value(), moves)
+  scaling_keeps_class(class.value(), after_moves(one.value(), moves), scale)
+  scaling_keeps_class(other_class.value(), other.value(), other_scale)
+  lowest_terms_are_unique(
+    class.value(),
+    other_class.value(),
+    smallest(other.value().times(other_scale)),
+  )
+  class.equals_by_value(other_class)
+}
 
 // Returns the one rotation that stands for all the descriptions of a boundary. It has the smallest
 // angle among them, has w > x ≥ y ≥ z ≥ 0, and is in lowest terms.
 pub fn disorientation(rotation: Quaternion) -> Quaternion {
   require not rotation.is_zero()
+  claim result.value().is_in_lowest_terms() and result.value().scales_to(smallest(rotation.value()))
 
   remove_quarter_turn(remove_third_turn(sorted_sizes(rotation))).in_lowest_terms()
 }
 
 // Every reordering of the parts, and every change of their signs, describes the same boundary.
 fn sorted_sizes(rotation: Quaternion) -> Quaternion {
+  claim result.value() == in_order(rotation.value())
+
   (high_wx, low_wx) = larger_first(rotation.w.abs(), rotation.x.abs())
   (high_yz, low_yz) = larger_first(rotation.y.abs(), rotation.z.abs())
   (w, lesser_high) = larger_first(high_wx, high_yz)
@@ -23,12 +80,17 @@ fn sorted_sizes(rotation: Quaternion) -> Quaternion {
 }
 
 fn larger_first(take a: Integer, take b: Integer) -> (Integer, Integer) {
+  claim result.0.value() == max(a.value(), b.value())
+  claim result.1.value() == min(a.value(), b.value())
+
   if a.compare(b) >= 0 { (a, b) } else { (b, a) }
 }
 
 // Takes off 120° about [1 1 1] if that makes the angle smaller. Either way, the quaternion doubles
 // in length.
 fn remove_third_turn(sorted: Quaternion) -> Quaternion {
+  claim result.value() == without_third_turn(sorted.value())
+
   Quaternion { w, x, y, z } = sorted
   if w.compare(x.add(y).add(z)) >= 0 {
     return Quaternion { w: w.mul_int(2), x: x.mul_int(2), y: y.mul_int(2), z: z.mul_int(2) }
@@ -44,6 +106,8 @@ fn remove_third_turn(sorted: Quaternion) -> Quaternion {
 
 // Takes off 90° about [1 0 0] if that makes the angle smaller.
 fn remove_quarter_turn(take sorted: Quaternion) -> Quaternion {
+  claim result.value() == without_quarter_turn(sorted.value())
+
   Quaternion { w, x, y, z } = sorted
   turned = Quaternion { w: w.add(x), x: w.sub(x), y: y.add(z), z: y.sub(z) }
 

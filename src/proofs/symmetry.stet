@@ -1,0 +1,165 @@
+// Why `disorientation` ignores symmetries. Its first two steps fold a quaternion into one wedge. A
+// quarter turn of either crystal only flips the folded quaternion within that wedge, and the last
+// step picks the same one of the two flips.
+part of symmetry
+
+spec fn size_of(n: Int) -> Int { max(n, -n) }
+
+spec fn in_order(q: Quadruple) -> Quadruple {
+  (w, x, y, z) = (size_of(q.w), size_of(q.x), size_of(q.y), size_of(q.z))
+  lesser_high = min(max(w, x), max(y, z))
+  greater_low = max(min(w, x), min(y, z))
+  Quadruple {
+    w: max(max(w, x), max(y, z)),
+    x: max(lesser_high, greater_low),
+    y: min(lesser_high, greater_low),
+    z: min(min(w, x), min(y, z)),
+  }
+}
+
+spec fn third_turned(q: Quadruple) -> Quadruple {
+  Quadruple { w, x, y, z } = q
+  Quadruple { w: w + x + y + z, x: w + x - y - z, y: w - x + y - z, z: w - x - y + z }
+}
+
+spec fn without_third_turn(q: Quadruple) -> Quadruple {
+  if q.w >= q.x + q.y + q.z { q.times(2) } else { in_order(third_turned(q)) }
+}
+
+spec fn folded(q: Quadruple) -> Quadruple {
+  opaque
+
+  claim result.w >= result.x >= result.y >= result.z >= 0
+
+  without_third_turn(in_order(q))
+}
+
+spec fn flipped(q: Quadruple) -> Quadruple {
+  Quadruple { w: q.w + q.x, x: q.w - q.x, y: q.y + q.z, z: q.y - q.z }
+}
+
+spec fn without_quarter_turn(q: Quadruple) -> Quadruple {
+  if (q.w + q.x) * (q.w + q.x) > 2 * q.w * q.w { flipped(q) } else { q }
+}
+
+spec fn smallest(q: Quadruple) -> Quadruple { without_quarter_turn(folded(q)) }
+
+// A quarter turn takes the sums and differences of two pairs of parts. This puts those pairs side
+// by side, each in order of size.
+spec fn paired(q: Quadruple, axis: Axis) -> Quadruple {
+  (w, x, y, z) = (size_of(q.w), size_of(q.x), size_of(q.y), size_of(q.z))
+  (partner, one, other) = match axis {
+    :x => (x, y, z)
+    :y => (y, x, z)
+    :z => (z, x, y)
+  }
+
+  Quadruple { w: max(w, partner), x: min(w, partner), y: max(one, other), z: min(one, other) }
+}
+
+proof fn pairing_keeps_fold(q: Quadruple, axis: Axis) {
+  claim folded(paired(q, axis)) == folded(q)
+
+  prove in_order(paired(q, axis)) == in_order(q) by { cases axis }
+}
+
+proof fn flipping_commutes_with_folding(q: Quadruple) {
+  require q.w >= q.x >= 0, q.y >= q.z >= 0
+  claim folded(flipped(q)) == flipped(folded(q))
+}
+
+proof fn turning_flips(q: Quadruple, axis: Axis, turned: Quadruple) {
+  require turned == quarter_turn(axis).after(q) or turned == q.after(quarter_turn(axis))
+  claim folded(turned) == flipped(folded(q))
+
+  prove paired(turned, axis) == flipped(paired(q, axis)) by { cases axis }
+
+  pairing_keeps_fold(q, axis)
+  pairing_keeps_fold(turned, axis)
+  flipping_commutes_with_folding(paired(q, axis))
+}
+
+proof fn root_two_is_irrational(p: Int, q: Int) {
+  require p >= 0, q >= 0
+  claim if p * p == 2 * q * q { p == 0 and q == 0 }
+  decreases q
+
+  if p * p == 2 * q * q and q > 0 {
+    prove q < p < 2 * q
+    root_two_is_irrational(2 * q - p, p - q)
+  }
+}
+
+proof fn flipping_keeps_choice(q: Quadruple) {
+  require q.w >= q.x >= q.y >= q.z >= 0
+  claim without_quarter_turn(flipped(q)) == without_quarter_turn(q)
+    or without_quarter_turn(flipped(q)) == without_quarter_turn(q).times(2)
+
+  // The two flips never have the same angle.
+  root_two_is_irrational(size_of(q.w + q.x), size_of(q.w))
+}
+
+proof fn moves_keep_class(class: Quadruple, q: Quadruple, moves: [Move]) {
+  require class.scales_to(smallest(q))
+  claim class.scales_to(smallest(after_moves(q, moves)))
+
+  if moves.last() is some(last) {
+    moves_keep_class(class, q, moves[..moves.size - 1])
+    before = after_moves(q, moves[..moves.size - 1])
+    match last {
+      :turn_a(axis) | :turn_b(axis) => turning_flips(before, axis, after_move(before, last))
+      :swap_crystals => { prove folded(before.conjugate()) == folded(before) }
+    }
+
+    flipping_keeps_choice(folded(before))
+    scales_further(class, smallest(before), 2)
+  }
+}
+
+proof fn extremes_scale(a: Int, b: Int, n: Int) {
+  require n >= 0
+  claim max(a * n, b * n) == max(a, b) * n and min(a * n, b * n) == min(a, b) * n
+}
+
+proof fn size_scales(a: Int, n: Int) { claim size_of(a * n) == size_of(a) * size_of(n) }
+
+proof fn ordering_scales(q: Quadruple, n: Int) {
+  claim in_order(q.times(n)) == in_order(q).times(size_of(n))
+
+  size_scales(q.w, n)
+  size_scales(q.x, n)
+  size_scales(q.y, n)
+  size_scales(q.z, n)
+  (w, x, y, z) = (size_of(q.w), size_of(q.x), size_of(q.y), size_of(q.z))
+  extremes_scale(w, x, size_of(n))
+  extremes_scale(y, z, size_of(n))
+  extremes_scale(max(w, x), max(y, z), size_of(n))
+  extremes_scale(min(w, x), min(y, z), size_of(n))
+  extremes_scale(min(max(w, x), max(y, z)), max(min(w, x), min(y, z)), size_of(n))
+}
+
+proof fn third_turn_scales(q: Quadruple, n: Int) {
+  require n > 0
+  claim without_third_turn(q.times(n)) == without_third_turn(q).times(n)
+
+  prove (q.w * n >= q.x * n + q.y * n + q.z * n) == (q.w >= q.x + q.y + q.z)
+  prove third_turned(q.times(n)) == third_turned(q).times(n)
+
+  ordering_scales(third_turned(q), n)
+}
+
+proof fn quarter_turn_scales(q: Quadruple, n: Int) {
+  require n > 0
+  claim without_quarter_turn(q.times(n)) == without_quarter_turn(q).times(n)
+}
+
+proof fn scaling_keeps_class(class: Quadruple, q: Quadruple, n: Int) {
+  require class.scales_to(smallest(q)), n != 0
+  claim class.scales_to(smallest(q.times(n)))
+
+  ordering_scales(q, n)
+  third_turn_scales(in_order(q), size_of(n))
+  prove folded(q.times(n)) == folded(q).times(size_of(n))
+  quarter_turn_scales(folded(q), size_of(n))
+  scales_further(class, smallest(q), size_of(n))
+}
