@@ -17,9 +17,15 @@ pub data Match { parts: [Int; 4], sigma: Int, deviation: F64 }
 
 pub fn Match.rotation(self) -> Quaternion { Quaternion(@parts[0], @parts[1], @parts[2], @parts[3]) }
 
+spec fn Match.is_within(self, measured: Measured, tolerance: Tolerance) -> Bool {
+  @deviation == measured.deviation(@parts) and @deviation <= tolerance
+}
+
 // Returns the rotation with the lowest Σ within the tolerance, and the nearest one if there are
 // several. There always is one, since a cone that's long enough holds a whole-number point.
 pub fn simplest_match(measured: Measured, tolerance: Tolerance) -> Match {
+  claim result.is_within(measured, tolerance)
+
   var search = Search { measured, tolerance, best: none }, length = 0
 
   // A quaternion turns by half of its rotation's angle. The margin covers a deviation's rounding.
@@ -34,6 +40,7 @@ pub fn simplest_match(measured: Measured, tolerance: Tolerance) -> Match {
 }
 
 type Search { measured: Measured, tolerance: Tolerance, best: Match? }
+  claim if @best is some(best) { best.is_within(@measured, @tolerance) }
 
 // Tries a box around the part of the cone whose lengths are from `length - 1` to `length`.
 fn Search.scan_shell(edit self, length: Int, spread: F64) {
@@ -63,6 +70,12 @@ fn span(part: F64, spread: F64, length: Int) -> Span {
 // Keeps the quaternion if it's within the tolerance and beats the best so far. The cheapest tests
 // come first.
 fn Search.consider(edit self, parts: [Int; 4]) {
+  // A denser match is never given up, and never passed over.
+  claim if old @best is some(earlier) { @best is some(best) and best.sigma <= earlier.sigma }
+  claim if @measured.deviation(parts) <= @tolerance and is_in_lowest_terms(parts) {
+    @best is some(best) and best.sigma <= sigma_of(parts)
+  }
+
   sigma = sigma_of(parts)
   if @best is some(best) and best.sigma < sigma { return }
   deviation = @measured.deviation(parts)
