@@ -1,5 +1,3 @@
-import arrays
-
 // Solves for the steps along each edge by Cramer's rule, and tests that they're whole.
 fn Cell.contains(self, site: Vector) -> Bool {
   [Cell { ..self, a: site }, Cell { ..self, b: site }, Cell { ..self, c: site }].all(
@@ -27,8 +25,8 @@ test "a restricted cell reaches just the sites that obey the rule" (
 }
 
 test "a shortened cell has the same sites, and no shorter edges" (edges: [(i16, i16, i16); 3]) {
-  [a, b, c] = arrays.map(edges, ((x, y, z)) => Vector(x, y, z))
-  original = Cell { a, b, c }
+  vectors = edges.map(((x, y, z)) => Vector(x, y, z))
+  original = Cell { a: vectors[0], b: vectors[1], c: vectors[2] }
   if original.volume().is_zero() { return }
 
   var cell = copy original

@@ -1,5 +1,4 @@
 // A rotation that was measured, and so is known only roughly.
-import arrays
 
 // A quaternion w x y z of length 1.
 pub type Measured { pub readonly parts: [F64; 4] }
@@ -33,9 +32,11 @@ fn normalized<n>(parts: [F64; n]) -> [F64; n]? {
   if largest == 0.0 { return none }
 
   // Dividing by the largest first keeps the squares from overflowing or vanishing.
-  scaled = arrays.map(parts, part => part / largest)
+  var scaled = parts
+  for edit part in scaled { part /= largest }
   length = scaled.sum(part => part * part).sqrt()
-  arrays.map(scaled, part => part / length)
+  for edit part in scaled { part /= length }
+  scaled
 }
 
 // The angle in degrees of the turn from this rotation to a whole-number quaternion's.

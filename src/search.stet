@@ -3,7 +3,6 @@
 // The rotations within a tolerance are a narrow cone around the measured quaternion, and the exact
 // ones are the whole-number points inside it. The search walks out along the cone. It needs no
 // table and no symmetries, since every description of every boundary is such a point.
-import arrays
 import ./class { Class }
 import ./measured { Measured, deviation_places }
 import ./quaternion { Quaternion }
@@ -44,7 +43,9 @@ type Search { measured: Measured, tolerance: Tolerance, best: Match? }
 
 // Tries a box around the part of the cone whose lengths are from `length - 1` to `length`.
 fn Search.scan_shell(edit self, length: Int, spread: F64) {
-  [ws, xs, ys, zs] = arrays.map(@measured.parts, part => span(part, spread, length))
+  center = @measured.parts
+  (ws, xs) = (span(center[0], spread, length), span(center[1], spread, length))
+  (ys, zs) = (span(center[2], spread, length), span(center[3], spread, length))
   for w in ws.low..=ws.high {
     for x in xs.low..=xs.high {
       for y in ys.low..=ys.high {

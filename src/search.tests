@@ -7,7 +7,7 @@ fn name_near(axis: [F64; 3], degrees: F64, tolerance: Tolerance) -> Text {
 }
 
 fn measure(turn: Turn) -> Measured {
-  Measured.from_quaternion(arrays.map(turn, part => F64(part)))
+  Measured.from_quaternion([F64(turn[0]), F64(turn[1]), F64(turn[2]), F64(turn[3])])
 }
 
 test "a denser lattice beats a nearer one" {
@@ -28,7 +28,9 @@ test "between Σ27a and Σ27b the nearer wins, and a dead heat goes to Σ27a how
   (weight_of_b, name) = each((0.999, "Σ27a"), (1.0, "Σ27a"), (1.001, "Σ27b"))
   a = measure(model.multiply(symmetry, [5, 1, 1, 0])).parts
   b = measure(model.multiply(symmetry, [7, 2, 1, 0])).parts
-  between = Measured.from_quaternion(arrays.map([0, 1, 2, 3], at => a[at] + weight_of_b * b[at]))
+  var sum = copy a
+  for at in 0..4 { sum[at] += weight_of_b * b[at] }
+  between = Measured.from_quaternion(sum)
   expect Class.of_rotation(simplest_match(between, 5.64).rotation()).name() == name
 }
 
@@ -43,13 +45,14 @@ fn degrees_between(p: Turn, q: Turn) -> F64 {
 type Hundredths = Int where 500 <= it <= 18_000
 
 test "agrees with trying every short quaternion" (parts: [i16; 4], hundredths: Hundredths) {
-  turn = arrays.map(parts, part => Int(part))
+  turn: Turn = [parts[0], parts[1], parts[2], parts[3]]
   if model.norm(turn) > 0 { expect_best_of_all(turn, F64(hundredths) / 100.0) }
 }
 
 test "agrees with trying every short quaternion, at narrow tolerances" {
   var rng = random.new(each(0..40))
-  turn = arrays.map([0; 4], _ => rng.below(20_001) - 10_000)
+  var turn = [0; 4]
+  for edit part in turn { part = rng.below(20_001) - 10_000 }
   expect_best_of_all(turn, 0.5 + 3.0 * rng.float())
 }
 
@@ -81,7 +84,7 @@ test "every description of a measurement gets the same class" (
   left: u8,
   right: u8,
 ) {
-  turn = arrays.map(parts, part => Int(part))
+  turn: Turn = [parts[0], parts[1], parts[2], parts[3]]
   if model.norm(turn) == 0 { return }
   other =
     model.multiply(model.multiply(model.cube_turns[left % 48], turn), model.cube_turns[right % 48])
