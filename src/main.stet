@@ -15,8 +15,17 @@ data Options {
 }
 
 type Command =
-  | exact(w: Integer, x: Integer, y: Integer, z: Integer)  // describe a whole-number quaternion
+  | exact(w: Part, x: Part, y: Part, z: Part)  // describe a whole-number quaternion
   | near(Measurement)  // find the simplest exact match for a measured rotation
+
+// An Integer's own reader would say that one with over 5,000 digits isn't a whole number.
+data Part { number: Integer }
+
+Part is Shown, FromText {
+  misfit = "must be a whole number"
+  fn text(self) -> Text { "{@number}" }
+  fn read(text: Str) -> Part? { Part { number: try Integer.parse_decimal(text, text.size) } }
+}
 
 data Measurement {
   angle: F64?,                        // the angle of the rotation
@@ -45,7 +54,7 @@ fn Measurement.rotation(self) -> Measured {
 fn run(options: Options) -> Text {
   match options.command {
     :exact(w, x, y, z) => {
-      rotation = Quaternion { w, x, y, z }
+      rotation = Quaternion { w: w.number, x: x.number, y: y.number, z: z.number }
       if rotation.is_zero() { fail cli.invalid("csl", Invalid.zero_quaternion.message) }
       report.exact(options.lattice, rotation)
     }

@@ -6,9 +6,9 @@ expect_line() {
   grep -qxF -- "$1" out || { echo "expected the line '$1', but got: $(cat out)"; exit 1; }
 }
 
-# Σ is the sum of the squares, which here has 2,001 digits.
-"$PROGRAM" exact "1$(printf '%01000d' 0)" 1 2 2 --lattice bcc > out
-expect_line "Shared sites:  1/1$(printf '%02000d' 9)"
+# Σ is the sum of the squares, which here has 12,001 digits.
+"$PROGRAM" exact "1$(printf '%06000d' 0)" 1 2 2 --lattice bcc > out
+expect_line "Shared sites:  1/1$(printf '%012000d' 9)"
 
 # Four long numbers with no pattern take the most steps to reduce. Reordering them keeps the class.
 w=$(seq -s '' 100 266) x=$(seq -s '' 301 467) y=$(seq -s '' 500 3 998) z=$(seq -s '' 703 869)
