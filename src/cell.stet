@@ -37,7 +37,7 @@ pub proof fn reaches_its_edges(cell: Cell) {
 }
 
 pub fn Cell.unit_cube() -> Cell {
-  claim every site: Triple { result.reaches(site) } by { reaches_by(result, site, site) }
+  claim every site: Triple { result.reaches(site) }
 
   Cell { a: Vector(1, 0, 0), b: Vector(0, 1, 0), c: Vector(0, 0, 1) }
 }
@@ -73,8 +73,6 @@ fn Cell.make_b_perpendicular(edit self, direction: Vector) {
   claim direction.value().dot(@b.value()) == 0
 
   while not direction.dot(@b).is_zero() {
-    invariant @has_same_sites(old self) and @c == old @c
-
     @swap_a_and_b()
     @add_a_to_b(divide_to_nearest(direction.dot(@b), direction.dot(@a)).neg())
   }
@@ -100,8 +98,6 @@ pub fn Cell.shorten(edit self) {
   claim @has_same_sites(old self)
 
   loop {
-    invariant @has_same_sites(old self)
-
     @sort_edges()
     if not @shorten_b() and not @shorten_c() { break }
   }

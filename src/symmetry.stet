@@ -49,6 +49,8 @@ pub proof fn symmetries_keep_the_class(
   (class, other_class) = (disorientation(one), disorientation(other))
   moves_keep_class(class.value(), one.value(), moves)
   scaling_keeps_class(class.value(), after_moves(one.value(), moves), scale)
+
+  // Both classes now scale up to one quaternion, which has only one form in lowest terms.
   scaling_keeps_class(other_class.value(), other.value(), other_scale)
   lowest_terms_are_unique(
     class.value(),

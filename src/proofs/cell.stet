@@ -5,12 +5,6 @@ proof fn reaches_by(cell: Cell, site: Triple, steps: Triple) {
   claim cell.reaches(site)
 }
 
-proof fn shows_same_sites(one: Cell, other: Cell) {
-  require every steps: Triple { other.reaches(one.site_at(steps)) }
-  require every steps: Triple { one.reaches(other.site_at(steps)) }
-  claim other.has_same_sites(one)
-}
-
 proof fn swapping_keeps_sites(start: Cell, end: Cell) {
   require end == Cell { a: start.b, b: start.a, c: start.c }
     or end == Cell { a: start.a, b: start.c, c: start.b }
@@ -18,7 +12,6 @@ proof fn swapping_keeps_sites(start: Cell, end: Cell) {
 
   swapping_loses_no_site(start, end)
   swapping_loses_no_site(end, start)
-  shows_same_sites(start, end)
 }
 
 proof fn swapping_loses_no_site(start: Cell, end: Cell) {
@@ -50,7 +43,6 @@ proof fn reversing_keeps_sites(start: Cell, end: Cell) {
 
   reversing_loses_no_site(start, end)
   reversing_loses_no_site(end, start)
-  shows_same_sites(start, end)
 }
 
 proof fn reversing_loses_no_site(start: Cell, end: Cell) {
@@ -80,7 +72,6 @@ proof fn shearing_keeps_sites(start: Cell, end: Cell, a_to_b: Int, a_to_c: Int, 
 
   shearing_loses_no_site(start, end, a_to_b, a_to_c, b_to_c)
   shearing_loses_no_site(end, start, -a_to_b, a_to_b * b_to_c - a_to_c, -b_to_c)
-  shows_same_sites(start, end)
 }
 
 proof fn shearing_loses_no_site(start: Cell, end: Cell, a_to_b: Int, a_to_c: Int, b_to_c: Int) {
@@ -98,8 +89,6 @@ proof fn shearing_loses_no_site(start: Cell, end: Cell, a_to_b: Int, a_to_c: Int
 proof fn leaves_no_remainder(number: Int, quotient: Int, divisor: Int) {
   require divisor > 0, number == quotient * divisor
   claim number % divisor == 0
-
-  division_is_unique(max(number, -number), divisor, max(quotient, -quotient), 0)
 }
 
 // Steps of one size add up to a multiple of the modulus once in each period.
@@ -107,20 +96,12 @@ proof fn repeats_with_period(count: Int, size: Int, modulus: Int, factor: Int, p
   require modulus > 0, period > 0, is_gcd(factor, size, modulus), period * factor == modulus
   claim (count * size % modulus == 0) == (count % period == 0)
 
-  if count % period == 0 {
-    prove count == count / period * period
-    prove every times: Multipliers {
-      if size == times.a * factor { count * size % modulus == 0 }
-    } by {
-      leaves_no_remainder(count * size, count / period * times.a, modulus)
-    }
-  } else if count * size % modulus == 0 {
+  // The hard direction needs Bézout's identity.
+  if count * size % modulus == 0 {
     laps = count * size / modulus
-    prove count * size == laps * modulus
     prove every times: Multipliers {
       if factor == times.a * size + times.b * modulus { count % period == 0 }
     } by {
-      prove count * factor == (times.a * laps + times.b * count) * period * factor
       leaves_no_remainder(count, times.a * laps + times.b * count, period)
     }
   }
@@ -148,7 +129,6 @@ proof fn stretching_restricts(start: Cell, end: Cell, rule: Congruence, factor: 
   } by {
     reaches_by(start, end.site_at(steps), Triple { ..steps, x: steps.x * period })
     leaves_no_remainder(steps.x * period, steps.x, period)
-    prove rule.holds(start.site_at(Triple { ..steps, x: steps.x * period }))
   }
 
   prove every steps: Triple {

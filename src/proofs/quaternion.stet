@@ -10,11 +10,6 @@ pub proof fn Quaternion.equals_by_value(self, other: Quaternion) {
   @z.equals_by_value(other.z)
 }
 
-proof fn shows_lowest_terms(q: Quadruple, multipliers: Quadruple) {
-  require q.dot(multipliers) == 1
-  claim q.is_in_lowest_terms()
-}
-
 proof fn shows_scale(small: Quadruple, large: Quadruple, scale: Scale) {
   require scale.factor > 0, small.times(scale.factor) == large
   claim small.scales_to(large)
@@ -31,7 +26,6 @@ proof fn gcd_leaves_lowest_terms(
   require factor > 0, reduced.times(factor) == q
   claim reduced.is_in_lowest_terms() and reduced.scales_to(q)
 
-  shows_scale(reduced, q, Scale { factor })
   prove every wx: Multipliers {
     every yz: Multipliers {
       every both: Multipliers {
@@ -50,9 +44,7 @@ proof fn gcd_leaves_lowest_terms(
       z: both.b * yz.b,
     }
 
-    prove q.dot(multipliers) == factor
     prove reduced.dot(multipliers) * factor == factor
-    shows_lowest_terms(reduced, multipliers)
   }
 }
 
@@ -77,7 +69,6 @@ proof fn lowest_terms_scale_most(p: Quadruple, m: Int, q: Quadruple, n: Int) {
   prove every multipliers: Quadruple {
     if p.dot(multipliers) == 1 { m >= n }
   } by {
-    prove p.times(m).dot(multipliers) == m
     prove q.dot(multipliers) * n == m
   }
 }

@@ -84,10 +84,7 @@ proof fn root_two_is_irrational(p: Int, q: Int) {
   claim if p * p == 2 * q * q { p == 0 and q == 0 }
   decreases q
 
-  if p * p == 2 * q * q and q > 0 {
-    prove q < p < 2 * q
-    root_two_is_irrational(2 * q - p, p - q)
-  }
+  if p * p == 2 * q * q and q > 0 { root_two_is_irrational(2 * q - p, p - q) }
 }
 
 proof fn flipping_keeps_choice(q: Quadruple) {
