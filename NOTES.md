@@ -16,3 +16,16 @@
 5. No plane that's left out is as densely shared as one that's listed.
 6. A measured boundary is matched only within its tolerance.
 7. Nothing within the tolerance shares more sites than the match does.
+
+## Other rules
+- A tolerance is from 0.000001° to 180°. Floats can't honor a much smaller one, and `exact` is the
+  command for a tolerance of zero.
+- A deviation that equals the tolerance, to nine places, is within it.
+- If two matches have the same Σ and the same deviation, the class with the smaller angle wins.
+- The letter in a name such as Σ13b counts that Σ's classes by rising angle, and then by the axis
+  of their quaternions. A Σ with one class, or more than 26, has no letter. The class's quaternion
+  always identifies it.
+- The shared cell is primitive and right-handed, with its shortest vector first.
+- Miller indices are in lowest terms for every lattice, so fcc has (1 0 0) and not (2 0 0). Planes
+  that are alike by symmetry are listed separately, and a plane's reverse isn't listed.
+- Lengths and areas are printed to three places, and a rotation's angle to four, or nine below 0.1°.
