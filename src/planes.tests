@@ -21,12 +21,20 @@ test "where (1 0 0) meets (2 -1 2), a third of one's sites are all of the other'
   expect plane.sigma(pair.b.primitive_cell()).to_int() == 1
 }
 
+// The shared sites around the origin, nearest first.
+fn shared_sites(lattice: Lattice, sample: SmallRotation, max_norm: Int) -> List<Point> {
+  points = model.cube_of_points(-max_norm.isqrt(), max_norm.isqrt())
+  near = points.filter(point => 0 < model.norm(point) <= max_norm)
+  near.filter(point => model.is_shared(lattice, sample, point)).sorted_by(site => model.norm(site))
+}
+
 // Finds the least area that two of the sites span in each plane, and keeps the six smallest with
 // their ties.
-fn smallest_areas(sites: [Point]) -> Set<Text> {
+fn smallest_areas(sites: [Point], max_product: Int) -> Set<Text> {
   var least = Map<Point, Point>()
   for p in sites {
     for q in sites {
+      if model.norm(p) * model.norm(q) > max_product { break }
       area = [p[1] * q[2] - p[2] * q[1], p[2] * q[0] - p[0] * q[2], p[0] * q[1] - p[1] * q[0]]
       [x, y, z] = area
       if (x, y, z) <= (0, 0, 0) { continue }
@@ -48,13 +56,14 @@ test "agrees with trying every pair of nearby shared sites" (
   lattice: Lattice,
   sample: SmallRotation,
 ) {
-  reach = 9 * lattice.units_per_edge
-  sites = model.cube_of_points(-reach, reach)
-    .filter(point => point[0] >= 0 and model.is_shared(lattice, sample, point))
-  nearest = sites.sorted_by(site => model.norm(site))
-
   planes = densest(Bicrystal(lattice, sample.quaternion()).cell)
-  expected = smallest_areas(nearest.first_items(150))
+  squared_area = planes[planes.size - 1].area.squared_length().to_int() else panic("Σ is small")
+
+  // A plane's two shortest sites are 60° to 120° apart, which bounds the product of their norms.
+  max_product = 4 * squared_area / 3
+  shortest = shared_sites(lattice, sample, max_product.isqrt())[0]
+  sites = shared_sites(lattice, sample, max_product / model.norm(shortest))
+  expected = smallest_areas(sites, max_product)
   expect planes.size == expected.size and planes.all(plane => expected.has("{plane.area}"))
   for at in 1..planes.size {
     expect not planes[at].area.is_shorter_than(planes[at - 1].area)
@@ -66,4 +75,10 @@ test "a long, thin cell's planes are found however far apart their densities are
   planes = densest(Bicrystal(:sc, Quaternion(0, 1_000_003, 777_777, 123_457)).cell)
   expect planes[0].area == Vector(1_000_003, 777_777, 123_457)
   expect planes.size >= listed_count
+}
+
+test "Σ25a has eight planes, since four tie for fifth place" {
+  planes = densest(Bicrystal(:sc, Quaternion(0, 3, 0, 4)).cell)
+  expect planes.map(plane => "{plane.area.squared_length()}").join(" ")
+    == "25 25 50 50 125 125 125 125"
 }
