@@ -31,12 +31,12 @@ Give a whole-number quaternion `W X Y Z`, which is a turn about [X Y Z] by 2 ata
       (2 -1 -1)   (1 -2 1)              1.225 a²               all               all
        (1 -2 1)  (-1 -1 2)              1.225 a²               all               all
        (1 1 -2)  (2 -1 -1)              1.225 a²               all               all
-      (5 -1 -1)   (1 -1 1)              1.299 a²               all               all
+      (5 -1 -1)   (1 -1 1)              1.299 a²               all               1/3
       (1 -1 -1)   (1 -5 1)              1.299 a²               1/3               all
        (1 -1 1)  (-1 -1 5)              1.299 a²               1/3               all
        (1 1 -1)  (5 -1 -1)              1.299 a²               1/3               all
-       (1 -5 1)  (-1 -1 1)              1.299 a²               all               all
-       (1 1 -5)  (1 -1 -1)              1.299 a²               all               all
+       (1 -5 1)  (-1 -1 1)              1.299 a²               all               1/3
+       (1 1 -5)  (1 -1 -1)              1.299 a²               all               1/3
 
 - **Class** is what's left when the cube's symmetries are removed: the boundary's name, and the
   smallest turn that describes it. One site in Σ is shared.
@@ -76,11 +76,11 @@ The exit code is 0 for a report, 2 for a wrong command line and 1 if the output 
 
 **Only tested:**
 - That no lower Σ is within the tolerance, against trying every short quaternion.
-- The fraction of shared sites, against counting them one by one.
+- The fractions of shared sites, overall and in each plane, against counting them one by one.
 - That the class is the smallest turn, and different boundaries get different classes, against
   trying every symmetry. Names are tested against 27 standard ones.
 - That the cell is the shortest, and the planes are the densest, against searches of nearby sites.
-- Miller indices, each plane's fractions, reading the command line and printing the report.
+- Miller indices, reading the command line and printing the report.
 
 **Checked at run time:** a division that should be exact stops the program if it isn't.
 

@@ -16,19 +16,20 @@ pub type Bicrystal { pub readonly a: Crystal, pub readonly b: Crystal, pub reado
 // Crystal B is crystal A, turned by the rotation.
 pub fn Bicrystal.new(lattice: Lattice, rotation: Quaternion) -> Bicrystal {
   require not rotation.is_zero()
-  claim result.a == Crystal { lattice, axes: Matrix.of_rotation(Quaternion(1, 0, 0, 0)) }
+  claim result.a == Crystal.unrotated(lattice)
   claim result.b == Crystal { lattice, axes: Matrix.of_rotation(rotation) }
 
-  a = Crystal { lattice, axes: Matrix.of_rotation(Quaternion(1, 0, 0, 0)) }
+  a = Crystal.unrotated(lattice)
   b = Crystal { lattice, axes: Matrix.of_rotation(rotation) }
-  var cell = a.primitive_cell()
+  var cell = Cell.unit_cube()
+  a.intersect(edit cell)
   b.intersect(edit cell)
   Bicrystal { a, b, cell }
 }
 
 // Σ: one in this many of each crystal's sites is shared.
 pub fn Bicrystal.sigma(self) -> Integer {
-  divide_exactly(@cell.volume(), @a.primitive_cell().volume())
+  divide_exactly(@cell.volume(), @a.lattice.primitive_cell().volume())
 }
 
 // Every vector of the shared cell has whole-number coordinates in both crystals.

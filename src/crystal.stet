@@ -2,6 +2,7 @@
 // one that isn't rotated.
 import ./cell { Cell, Congruence }
 import ./matrix { Matrix }
+import ./quaternion { Quaternion }
 import ./vector { Triple, Vector }
 
 // Centered lattices are measured in half edges, so that every site has whole-number coordinates.
@@ -12,6 +13,10 @@ pub table Lattice | title: Str            | unit: Str         | units_per_edge: 
 }
 
 pub data Crystal { lattice: Lattice, axes: Matrix } where axes.denominator.sign() > 0
+
+pub fn Crystal.unrotated(lattice: Lattice) -> Crystal {
+  Crystal { lattice, axes: Matrix.of_rotation(Quaternion(1, 0, 0, 0)) }
+}
 
 // A site has whole-number coordinates along the crystal's own axes. In a body-centered lattice
 // they're all odd or all even, and in a face-centered one their sum is even.
@@ -56,16 +61,14 @@ pub fn Crystal.intersect(self, edit cell: Cell) {
   }
 }
 
-// A cell that holds exactly one of the crystal's sites.
-pub fn Crystal.primitive_cell(self) -> Cell {
-  claim every point: Triple { result.reaches(point) == @has_site(point) }
-
+// A cell that holds exactly one site, in a crystal's own coordinates.
+pub fn Lattice.primitive_cell(self) -> Cell {
   var cell = Cell.unit_cube()
-  @intersect(edit cell)
+  Crystal.unrotated(self).intersect(edit cell)
   cell
 }
 
-// Converts one of the crystal's sites to its own coordinates.
+// Converts one of the crystal's sites, or the cross product of two, to its own coordinates.
 pub fn Crystal.coordinates(self, site: Vector) -> Vector {
   claim result.value().times(@axes.denominator.value()) == @numerators(site.value())
 

@@ -85,3 +85,30 @@ pub fn disorientation(turn: Turn) -> Turn {
   factor = common_factor([w, x, y, z])
   [w / factor, x / factor, y / factor, z / factor]
 }
+
+// A patch of size × size neighboring points in the plane (h k l), which is in lowest terms.
+pub fn patch_of_plane(indices: Point, size: Int) -> List<Point> {
+  [h, k, l] = indices
+  var p = [1, 0, 0], q = [0, 1, 0]
+  factor = h.gcd(k)
+  if factor != 0 {
+    // p runs along the plane's row at z = 0, and q leads to the next row.
+    p = [k / factor, -h / factor, 0]
+    if k == 0 {
+      q = [-l * factor / h, 0, factor]
+    } else {
+      var x = 0
+      while (h * x + l * factor) % k != 0 { x += 1 }
+      q = [x, -(h * x + l * factor) / k, factor]
+    }
+  }
+
+  var points = List<Point>()
+  for i in 0..size {
+    for j in 0..size {
+      points.push([i * p[0] + j * q[0], i * p[1] + j * q[1], i * p[2] + j * q[2]])
+    }
+  }
+
+  points
+}

@@ -1,6 +1,7 @@
 // The planes in which shared sites lie most densely. A boundary along one of them fits well.
 import big { Integer }
 import ./cell { Cell }
+import ./crystal { Crystal }
 import ./vector { Vector }
 
 // A family of parallel planes of shared sites. `area` is perpendicular to them, and its length is
@@ -39,9 +40,10 @@ pub fn densest(cell: Cell) -> List<Plane> {
 
 // The plane's own Σ: one in this many of a crystal's sites in the plane is shared. It's how many
 // times the crystal's own area for each site goes into the shared one.
-pub fn Plane.sigma(self, primitive_cell: Cell) -> Integer {
+pub fn Plane.sigma(self, crystal: Crystal) -> Integer {
+  area = crystal.coordinates(@area)
+  primitive_cell = crystal.lattice.primitive_cell()
   Cell { a, b, c } = primitive_cell
-  Vector { x: @area.dot(a), y: @area.dot(b), z: @area.dot(c) }.divided_exactly(
-    primitive_cell.volume()
-  ).common_factor()
+  Vector { x: area.dot(a), y: area.dot(b), z: area.dot(c) }.divided_exactly(primitive_cell.volume())
+    .common_factor()
 }

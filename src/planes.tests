@@ -9,7 +9,7 @@ test "a twin's densest plane is its mirror, where every site is shared" {
   pair = Bicrystal(lattice, Quaternion(3, 1, 1, 1))
   plane = densest(pair.cell)[0]
   expect "{pair.a.miller_indices(plane.area)}" == mirror
-  expect [pair.a, pair.b].all(crystal => plane.sigma(crystal.primitive_cell()).to_int() == 1)
+  expect [pair.a, pair.b].all(crystal => plane.sigma(crystal).to_int() == 1)
 }
 
 test "where (1 0 0) meets (2 -1 2), a third of one's sites are all of the other's" {
@@ -17,8 +17,40 @@ test "where (1 0 0) meets (2 -1 2), a third of one's sites are all of the other'
   plane = Plane { area: Vector(3, 0, 0) }
   expect densest(pair.cell).has(plane)
   expect pair.b.miller_indices(plane.area) == Vector(2, -1, 2)
-  expect plane.sigma(pair.a.primitive_cell()).to_int() == 3
-  expect plane.sigma(pair.b.primitive_cell()).to_int() == 1
+  expect plane.sigma(pair.a).to_int() == 3
+  expect plane.sigma(pair.b).to_int() == 1
+}
+
+test "where (2 2 -1) meets (1 0 0), it's the other way around" {
+  pair = Bicrystal(:sc, Quaternion(3, 1, 1, 1))
+  plane = Plane { area: Vector(2, 2, -1) }
+  expect pair.b.miller_indices(plane.area) == Vector(1, 0, 0)
+  expect plane.sigma(pair.a).to_int() == 1
+  expect plane.sigma(pair.b).to_int() == 3
+}
+
+fn small(number: Integer) -> Int { number.to_int() else panic("Σ is small") }
+
+test "counting a plane's sites one by one finds its fraction in each crystal" (
+  lattice: Lattice,
+  sample: SmallRotation,
+  position: u8,
+) {
+  pair = Bicrystal(lattice, sample.quaternion())
+  planes = densest(pair.cell)
+  plane = planes[Int(position) % planes.size]
+
+  // Seen from B, the other crystal is turned the opposite way.
+  for (crystal, rotation) in [
+    (pair.a, sample),
+    (pair.b, SmallRotation { ..sample, w: -sample.w }),
+  ] {
+    Vector { x, y, z } = crystal.miller_indices(plane.area)
+    points = model.patch_of_plane([small(x), small(y), small(z)], 2 * small(pair.sigma()))
+    sites = points.count(point => model.is_site(lattice, point))
+    shared_count = points.count(point => model.is_shared(lattice, rotation, point))
+    expect shared_count * small(plane.sigma(crystal)) == sites
+  }
 }
 
 // The shared sites around the origin, nearest first.
@@ -57,7 +89,7 @@ test "agrees with trying every pair of nearby shared sites" (
   sample: SmallRotation,
 ) {
   planes = densest(Bicrystal(lattice, sample.quaternion()).cell)
-  squared_area = planes[planes.size - 1].area.squared_length().to_int() else panic("Σ is small")
+  squared_area = small(planes[planes.size - 1].area.squared_length())
 
   // A plane's two shortest sites are 60° to 120° apart, which bounds the product of their norms.
   max_product = 4 * squared_area / 3

@@ -55,7 +55,6 @@ fn cell_section(pair: Bicrystal) -> Text {
 }
 
 fn planes_section(pair: Bicrystal) -> Text {
-  (cell_of_a, cell_of_b) = (pair.a.primitive_cell(), pair.b.primitive_cell())
   var rows: List<List<Text>> = [
     ["in A", "in B", "area per shared site", "A's sites shared", "B's sites shared"],
   ]
@@ -65,8 +64,8 @@ fn planes_section(pair: Bicrystal) -> Text {
       "({pair.a.miller_indices(plane.area)})",
       "({pair.b.miller_indices(plane.area)})",
       "{area} a²",
-      fraction(plane.sigma(cell_of_a)),
-      fraction(plane.sigma(cell_of_b)),
+      fraction(plane.sigma(pair.a)),
+      fraction(plane.sigma(pair.b)),
     ])
   }
 

@@ -18,9 +18,9 @@ Most densely shared planes
   (2 -1 -1)   (1 -2 1)              1.225 a²               all               all
    (1 -2 1)  (-1 -1 2)              1.225 a²               all               all
    (1 1 -2)  (2 -1 -1)              1.225 a²               all               all
-  (5 -1 -1)   (1 -1 1)              1.299 a²               all               all
+  (5 -1 -1)   (1 -1 1)              1.299 a²               all               1/3
   (1 -1 -1)   (1 -5 1)              1.299 a²               1/3               all
    (1 -1 1)  (-1 -1 5)              1.299 a²               1/3               all
    (1 1 -1)  (5 -1 -1)              1.299 a²               1/3               all
-   (1 -5 1)  (-1 -1 1)              1.299 a²               all               all
-   (1 1 -5)  (1 -1 -1)              1.299 a²               all               all
+   (1 -5 1)  (-1 -1 1)              1.299 a²               all               1/3
+   (1 1 -5)  (1 -1 -1)              1.299 a²               all               1/3
