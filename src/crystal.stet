@@ -15,7 +15,12 @@ pub table Lattice | title: Str            | unit: Str         | units_per_edge: 
 pub data Crystal { lattice: Lattice, axes: Matrix } where axes.denominator.sign() > 0
 
 pub fn Crystal.unrotated(lattice: Lattice) -> Crystal {
-  Crystal { lattice, axes: Matrix.of_rotation(Quaternion(1, 0, 0, 0)) }
+  claim result.lattice == lattice
+  claim every point: Triple {
+    result.numerators(point) == point.times(result.axes.denominator.value())
+  }
+
+  Crystal { lattice, axes: Matrix.identity() }
 }
 
 // A site has whole-number coordinates along the crystal's own axes. In a body-centered lattice

@@ -21,6 +21,15 @@ spec fn Matrix.is_rotation_by(self, q: Quadruple, canceled: Int) -> Bool {
     and @denominator.value() * canceled == q.norm()
 }
 
+pub fn Matrix.identity() -> Matrix {
+  Matrix {
+    x: Vector(1, 0, 0),
+    y: Vector(0, 1, 0),
+    z: Vector(0, 0, 1),
+    denominator: Integer.from_int(1),
+  }
+}
+
 // Returns the rotation's matrix in lowest terms.
 pub fn Matrix.of_rotation(rotation: Quaternion) -> Matrix {
   require not rotation.is_zero()
