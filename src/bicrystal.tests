@@ -12,9 +12,9 @@ test "Σ5 has a square cell with sides of √5" {
 
 test "counting the shared sites one by one finds 1 in Σ" (lattice: Lattice, sample: SmallRotation) {
   sigma = Bicrystal(lattice, sample.quaternion()).sigma().to_int() else panic("Σ is small")
-  period = lattice.units_per_edge * model.sigma([sample.w, sample.x, sample.y, sample.z])
+  period = lattice.units_per_edge * model.sigma(sample.turn())
   sites = model.cube_of_points(1, period).filter(point => model.is_site(lattice, point))
-  expect sites.count(site => model.is_shared(lattice, sample, site)) * sigma == sites.size
+  expect sites.count(site => model.is_shared(lattice, sample.turn(), site)) * sigma == sites.size
 }
 
 test "at any size, Σ is the matrix's denominator, and an edge is as long in B as in A" (

@@ -1,5 +1,6 @@
 // These tests run the real main on a simulated machine.
 import server/scenarios { CommandResult, run_command }
+import ./printout
 
 fn with_tool(scene: fn()) { scenarios.run(main, autostart: false, scene) }
 
@@ -9,9 +10,31 @@ fn refusal(message: Str) -> CommandResult {
 
 const twin_report: Str = embed "../test/twin.out"
 
+// That file began as the program's own output, so it's no evidence until the model agrees.
+test "the twin's known report obeys every rule" {
+  printout.expect_report_of(:fcc, [3, 1, 1, 1], twin_report)
+}
+
 test "silicon's twin" with scenarios {
   with_tool(() => {
     expect run_command("exact 3 1 1 1 --lattice fcc") == CommandResult { stdout: twin_report }
+  })
+}
+
+test "each part and the lattice reach the report, and the default lattice is sc" with scenarios {
+  with_tool(() => {
+    for (option, lattice) in [
+      ("", Lattice.sc),
+      ("-l sc", :sc),
+      ("-l bcc", :bcc),
+      ("-l fcc", :fcc),
+    ] {
+      printout.expect_report_of(
+        lattice,
+        [7, -2, 5, 3],
+        run_command("exact 7 -2 5 3 {option}").stdout,
+      )
+    }
   })
 }
 

@@ -1,6 +1,5 @@
 // A slow and plain model of two crystals, in small numbers. It calls none of the program's code.
 import ./crystal { Lattice }
-import ./samples { SmallRotation }
 
 pub type Point = [Int; 3]
 pub type Turn = [Int; 4]
@@ -16,10 +15,23 @@ pub fn multiply(p: Turn, q: Turn) -> Turn {
 
 pub fn norm(numbers: [Int]) -> Int { numbers.sum(n => n * n) }
 
+pub fn dot(p: Point, q: Point) -> Int { p[0] * q[0] + p[1] * q[1] + p[2] * q[2] }
+
+pub fn cross(p: Point, q: Point) -> Point {
+  [p[1] * q[2] - p[2] * q[1], p[2] * q[0] - p[0] * q[2], p[0] * q[1] - p[1] * q[0]]
+}
+
+pub fn length(numbers: [Int]) -> F64 { numbers.sum(n => F64(n) * F64(n)).sqrt() }
+
 pub fn common_factor(numbers: [Int]) -> Int {
   var factor = 0
   for n in numbers { factor = factor.gcd(n) }
   factor
+}
+
+pub fn in_lowest_terms(point: Point) -> Point {
+  factor = common_factor(point)
+  [point[0] / factor, point[1] / factor, point[2] / factor]
 }
 
 // Grimmer's theorem: Σ is the odd part of the norm of the quaternion in lowest terms.
@@ -38,15 +50,31 @@ pub fn is_site(lattice: Lattice, point: Point) -> Bool {
   }
 }
 
+// The textbook's figures for each lattice, with a cube edge of 1.
+pub table sites_per_cube(lattice: Lattice) -> Int {
+  :sc  => 1
+  :bcc => 2
+  :fcc => 4
+}
+
+pub fn area_per_site(lattice: Lattice, indices: Point) -> F64 {
+  odd_count = indices.count(n => n % 2 != 0)
+  length(indices) / match lattice {
+    :sc => 1.0
+    :bcc => if odd_count == 2 { 2.0 } else { 1.0 }
+    :fcc => if odd_count == 3 { 4.0 } else { 2.0 }
+  }
+}
+
 // Turns a point back by the rotation, and multiplies it by the rotation's norm.
-pub fn turned_back(rotation: SmallRotation, point: Point) -> Point {
-  SmallRotation { w, x, y, z } = rotation
+pub fn turned_back(rotation: Turn, point: Point) -> Point {
+  [w, x, y, z] = rotation
   turned = multiply(multiply([w, -x, -y, -z], [0, point[0], point[1], point[2]]), [w, x, y, z])
   [turned[1], turned[2], turned[3]]
 }
 
-pub fn is_shared(lattice: Lattice, rotation: SmallRotation, point: Point) -> Bool {
-  scale = norm([rotation.w, rotation.x, rotation.y, rotation.z])
+pub fn is_shared(lattice: Lattice, rotation: Turn, point: Point) -> Bool {
+  scale = norm(rotation)
   [x, y, z] = turned_back(rotation, point)
   is_site(lattice, point)
     and [x, y, z].all(n => n % scale == 0)
@@ -111,4 +139,29 @@ pub fn patch_of_plane(indices: Point, size: Int) -> List<Point> {
   }
 
   points
+}
+
+// The area for each site in every plane of the cell's lattice that has at most `max_area`, least
+// first. The edges needn't be short. A plane that cuts an edge into n parts has an area of at least
+// n × volume / length, which says how many parts to try.
+pub fn plane_areas(a: Point, b: Point, c: Point, max_area: F64) -> List<Point> {
+  (bc, ca, ab) = (cross(b, c), cross(c, a), cross(a, b))
+  most = [a, b, c].map(
+    edge => (max_area * length(edge) / F64(dot(a, bc).abs())).ceil().to_int() else panic("too far")
+  )
+  var areas = List<Point>()
+  for i in -most[0]..=most[0] {
+    for j in -most[1]..=most[1] {
+      for k in -most[2]..=most[2] {
+        var area = [0; 3]
+        for at in 0..3 { area[at] = i * bc[at] + j * ca[at] + k * ab[at] }
+        is_forward = (area[0], area[1], area[2]) > (0, 0, 0)
+        if is_forward and length(area) <= max_area and common_factor([i, j, k]) == 1 {
+          areas.push(area)
+        }
+      }
+    }
+  }
+
+  areas.sorted_by(area => norm(area))
 }

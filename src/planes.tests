@@ -48,7 +48,7 @@ test "counting a plane's sites one by one finds its fraction in each crystal" (
     Vector { x, y, z } = crystal.miller_indices(plane.area)
     points = model.patch_of_plane([small(x), small(y), small(z)], 2 * small(pair.sigma()))
     sites = points.count(point => model.is_site(lattice, point))
-    shared_count = points.count(point => model.is_shared(lattice, rotation, point))
+    shared_count = points.count(point => model.is_shared(lattice, rotation.turn(), point))
     expect shared_count * small(plane.sigma(crystal)) == sites
   }
 }
@@ -57,7 +57,9 @@ test "counting a plane's sites one by one finds its fraction in each crystal" (
 fn shared_sites(lattice: Lattice, sample: SmallRotation, max_norm: Int) -> List<Point> {
   points = model.cube_of_points(-max_norm.isqrt(), max_norm.isqrt())
   near = points.filter(point => 0 < model.norm(point) <= max_norm)
-  near.filter(point => model.is_shared(lattice, sample, point)).sorted_by(site => model.norm(site))
+  near
+    .filter(point => model.is_shared(lattice, sample.turn(), point))
+    .sorted_by(site => model.norm(site))
 }
 
 // Finds the least area that two of the sites span in each plane, and keeps the six smallest with
@@ -67,11 +69,10 @@ fn smallest_areas(sites: [Point], max_product: Int) -> Set<Text> {
   for p in sites {
     for q in sites {
       if model.norm(p) * model.norm(q) > max_product { break }
-      area = [p[1] * q[2] - p[2] * q[1], p[2] * q[0] - p[0] * q[2], p[0] * q[1] - p[1] * q[0]]
+      area = model.cross(p, q)
       [x, y, z] = area
       if (x, y, z) <= (0, 0, 0) { continue }
-      factor = model.common_factor(area)
-      edit known = least.get_or_insert([x / factor, y / factor, z / factor], area)
+      edit known = least.get_or_insert(model.in_lowest_terms(area), area)
       if model.norm(area) < model.norm(known) { known = area }
     }
   }

@@ -1,0 +1,38 @@
+import random
+import ./model { Turn }
+import ./printout
+import ./samples { MediumRotation }
+
+fn expect_true_report(lattice: Lattice, turn: Turn) {
+  report = exact(lattice, Quaternion(turn[0], turn[1], turn[2], turn[3]))
+  printout.expect_report_of(lattice, turn, report)
+}
+
+test "a report that's read back obeys every rule" (lattice: Lattice, sample: MediumRotation) {
+  expect_true_report(lattice, sample.turn())
+}
+
+// Generated numbers lean toward small ones and the ends of their range.
+test "a report of evenly drawn parts obeys every rule" (lattice: Lattice, seed: u32) {
+  var rng = random.new(seed), turn = [0; 4]
+  largest = [10, 100, 1000][rng.below(3)]
+  for edit part in turn { part = rng.below(2 * largest + 1) - largest }
+  if model.norm(turn) > 0 { expect_true_report(lattice, turn) }
+}
+
+test "the reports of special rotations obey every rule" {
+  expect_true_report(
+    each(Lattice.all),
+    each(
+      [1, 0, 0, 0],         // no turn
+      [-1, 1, -1, 1],       // a symmetry of the cube
+      [0, 2, -2, 4],        // the twin as a half turn, not in lowest terms
+      [-3, 0, 1, 0],        // more than a half turn
+      [8, 3, 2, 1],         // the first class that isn't the same from either side
+      [1000, 0, 0, 1],      // a flat cell
+      [1000, 1, 1, 1],      // a flat cell with a threefold axis
+      [2000, 0, 1, 0],      // an angle under 0.1°
+      [0, 999, -778, 123],  // one plane that's far denser than the rest
+    ),
+  )
+}
