@@ -2,7 +2,7 @@
 import big { Integer }
 import ./matrix { Matrix }
 import ./quaternion { Quaternion }
-import ./symmetry
+import ./symmetry { is_same_boundary }
 
 // All the rotations that describe one boundary.
 pub type Class { pub readonly disorientation: Quaternion }
@@ -15,8 +15,23 @@ const max_lettered_sigma = 48 * letters.size
 
 pub fn Class.of_rotation(rotation: Quaternion) -> Class {
   require not rotation.is_zero()
+  claim is_same_boundary(rotation.value(), result.disorientation.value())
 
   Class { disorientation: symmetry.disorientation(rotation) }
+}
+
+// Two rotations get the same class if they differ only by cube symmetries, and never otherwise.
+pub proof fn each_boundary_has_its_own_class(one: Quaternion, other: Quaternion) {
+  require not one.is_zero(), not other.is_zero()
+  require Class.of_rotation(one) returns _, Class.of_rotation(other) returns _
+  claim (Class.of_rotation(one) == Class.of_rotation(other))
+    == is_same_boundary(one.value(), other.value())
+
+  if is_same_boundary(one.value(), other.value()) { symmetry.symmetries_keep_the_class(one, other) }
+  if Class.of_rotation(one) == Class.of_rotation(other) {
+    class = Class.of_rotation(one).disorientation.value()
+    symmetry.meeting_shows_same_boundary(one.value(), other.value(), class)
+  }
 }
 
 // In cubic crystals, Σ is the denominator of the rotation's matrix.

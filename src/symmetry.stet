@@ -1,10 +1,10 @@
 // Removes the cube's symmetries from a rotation, by the method of H. Grimmer, Acta Cryst. A30, 685
 // (1974). Turning either crystal onto itself, or swapping the two, gives up to 24 × 24 × 2
 // rotations that describe one boundary.
-part proofs/symmetry
+part proofs/boundary, proofs/symmetry
 
 import big { Integer }
-import ./quaternion { Quadruple, Quaternion, lowest_terms_are_unique, scales_further }
+import ./quaternion { Quadruple, Quaternion, Scale, lowest_terms_are_unique, scales_further }
 
 pub type Axis = x | y | z
 
@@ -32,31 +32,42 @@ spec fn after_moves(rotation: Quadruple, moves: [Move]) -> Quadruple {
   after_move(after_moves(rotation, moves[..moves.size - 1]), last)
 }
 
-// Rotations that differ only by cube symmetries get the same classification. The two scales let
-// their quaternions have any lengths and signs.
-pub proof fn symmetries_keep_the_class(
-  one: Quaternion,
-  other: Quaternion,
-  moves: [Move],
-  scale: Int,
-  other_scale: Int,
-) {
-  require not one.is_zero(), not other.is_zero(), scale != 0, other_scale != 0
-  require after_moves(one.value(), moves).times(scale) == other.value().times(other_scale)
+// The two scales let the quaternions at its ends have any lengths and signs.
+pub spec data Route { moves: [Move], scale: Int, other_scale: Int }
+
+spec fn Route.leads(self, one: Quadruple, other: Quadruple) -> Bool {
+  @scale != 0
+    and @other_scale != 0
+    and after_moves(one, @moves).times(@scale) == other.times(@other_scale)
+}
+
+// Whether two rotations differ only by cube symmetries.
+pub spec fn is_same_boundary(one: Quadruple, other: Quadruple) -> Bool {
+  opaque
+  any route: Route { route.leads(one, other) }
+}
+
+pub proof fn symmetries_keep_the_class(one: Quaternion, other: Quaternion) {
+  require not one.is_zero(), not other.is_zero(), is_same_boundary(one.value(), other.value())
   require disorientation(one) returns _, disorientation(other) returns _
   claim disorientation(one) == disorientation(other)
 
   (class, other_class) = (disorientation(one), disorientation(other))
-  moves_keep_class(class.value(), one.value(), moves)
-  scaling_keeps_class(class.value(), after_moves(one.value(), moves), scale)
+  prove every route: Route {
+    if route.leads(one.value(), other.value()) { class.value() == other_class.value() }
+  } by {
+    moves_keep_class(class.value(), one.value(), route.moves)
+    scaling_keeps_class(class.value(), after_moves(one.value(), route.moves), route.scale)
 
-  // Both classes now scale up to one quaternion, which has only one form in lowest terms.
-  scaling_keeps_class(other_class.value(), other.value(), other_scale)
-  lowest_terms_are_unique(
-    class.value(),
-    other_class.value(),
-    smallest(other.value().times(other_scale)),
-  )
+    // Both classes now scale up to one quaternion, which has only one form in lowest terms.
+    scaling_keeps_class(other_class.value(), other.value(), route.other_scale)
+    lowest_terms_are_unique(
+      class.value(),
+      other_class.value(),
+      smallest(other.value().times(route.other_scale)),
+    )
+  }
+
   class.equals_by_value(other_class)
 }
 
@@ -65,6 +76,9 @@ pub proof fn symmetries_keep_the_class(
 pub fn disorientation(rotation: Quaternion) -> Quaternion {
   require not rotation.is_zero()
   claim result.value().is_in_lowest_terms() and result.value().scales_to(smallest(rotation.value()))
+  claim is_same_boundary(rotation.value(), result.value()) by {
+    class_keeps_boundary(rotation.value(), result.value())
+  }
 
   remove_quarter_turn(remove_third_turn(sorted_sizes(rotation))).in_lowest_terms()
 }
