@@ -34,6 +34,15 @@ pub proof fn each_boundary_has_its_own_class(one: Quaternion, other: Quaternion)
   }
 }
 
+// No description of a boundary has a smaller angle than its class does.
+pub proof fn class_is_the_smallest_turn(one: Quaternion, other: Quaternion) {
+  require not one.is_zero(), not other.is_zero(), is_same_boundary(one.value(), other.value())
+  require Class.of_rotation(one) returns _, Class.of_rotation(other) returns _
+  claim not other.value().turns_less_than(Class.of_rotation(one).disorientation.value())
+
+  each_boundary_has_its_own_class(one, other)
+}
+
 // In cubic crystals, Σ is the denominator of the rotation's matrix.
 pub fn Class.sigma(self) -> Integer { Matrix.of_rotation(@disorientation).denominator }
 

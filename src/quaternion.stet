@@ -42,6 +42,11 @@ pub spec fn Quadruple.dot(self, other: Quadruple) -> Int {
   @w * other.w + @x * other.x + @y * other.y + @z * other.z
 }
 
+// The cosine of half of the angle is w over the length. This takes the shorter way around.
+pub spec fn Quadruple.turns_less_than(self, other: Quadruple) -> Bool {
+  @w * @w * other.norm() > other.w * other.w * @norm()
+}
+
 // The parts have no common factor just when some sum of their multiples is 1.
 pub spec fn Quadruple.is_in_lowest_terms(self) -> Bool {
   opaque

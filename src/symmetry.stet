@@ -4,6 +4,7 @@
 part proofs/boundary, proofs/symmetry
 
 import big { Integer }
+import ./integers { scaling_keeps_order }
 import ./quaternion { Quadruple, Quaternion, Scale, lowest_terms_are_unique, scales_further }
 
 pub type Axis = x | y | z
@@ -78,6 +79,10 @@ pub fn disorientation(rotation: Quaternion) -> Quaternion {
   claim result.value().is_in_lowest_terms() and result.value().scales_to(smallest(rotation.value()))
   claim is_same_boundary(rotation.value(), result.value()) by {
     class_keeps_boundary(rotation.value(), result.value())
+  }
+
+  claim not rotation.value().turns_less_than(result.value()) by {
+    class_turns_no_more(rotation.value(), result.value())
   }
 
   remove_quarter_turn(remove_third_turn(sorted_sizes(rotation))).in_lowest_terms()

@@ -36,3 +36,8 @@ proof fn euclid_step(factor: Int, quotient: Int, divisor: Int, remainder: Int) {
     )
   }
 }
+
+pub proof fn scaling_keeps_order(a: Int, b: Int, n: Int) {
+  require n >= 0
+  claim (a * n <= b * n) == (a <= b or n == 0)
+}
