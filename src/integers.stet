@@ -15,9 +15,38 @@ pub spec fn is_gcd(factor: Int, a: Int, b: Int) -> Bool {
     and (any times: Multipliers { factor == times.a * a + times.b * b })
 }
 
+// The greatest common factor, for numbers that the code never holds.
+pub spec fn euclid(a: Int, b: Int) -> Int {
+  opaque
+
+  claim is_gcd(result, a, b) by {
+    if b == 0 { gcd_with_zero(a) } else { euclid_step(euclid(b, a % b), a / b, b, a % b) }
+  }
+
+  decreases max(b, -b)
+
+  if b == 0 { max(a, -a) } else { euclid(b, a % b) }
+}
+
+pub spec fn quotient(number: Int, divisor: Int) -> Int {
+  opaque
+  if divisor == 0 { 0 } else { number / divisor }
+}
+
+pub spec fn divides(divisor: Int, number: Int) -> Bool {
+  number == quotient(number, divisor) * divisor
+}
+
+pub spec fn odd_part(n: Int) -> Int {
+  if n > 0 and n % 2 == 0 { odd_part(n / 2) } else { n }
+}
+
 // The library has a gcd too, but that one makes no claim for proofs to use.
 pub fn gcd(a: Integer, b: Integer) -> Integer {
   claim is_gcd(result.value(), a.value(), b.value())
+  claim result.value() == euclid(a.value(), b.value()) by {
+    gcd_is_unique(result.value(), a.value(), b.value())
+  }
 
   var factor = copy a, rest = copy b
   while factor.div_rem_floor(rest) is some(division) {

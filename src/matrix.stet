@@ -1,7 +1,14 @@
 // The exact matrix of a rotation, which turns crystal A into crystal B.
+part proofs/matrix
+
 import big { Integer }
-import ./integers { divide_exactly, gcd }
-import ./quaternion { Quadruple, Quaternion }
+import ./integers {
+  cancels, divide_exactly, divides, divides_further, divides_gcd, divisors_are_equal, euclid, gcd,
+  odd_divides_half, product_is_odd, quotient, shows_divides,
+}
+import ./quaternion {
+  Quadruple, Quaternion, divided_by_gcd, reducing_keeps_sigma, sigma_in_lowest_terms,
+}
 import ./vector { Triple, Vector }
 
 // The columns x, y and z, over the denominator, are B's cube edges in A's coordinates.
@@ -14,7 +21,7 @@ spec fn image(q: Quadruple, x: Int, y: Int, z: Int) -> Triple {
 }
 
 // Whether this is q's matrix, with a factor canceled from all of its fractions.
-spec fn Matrix.is_rotation_by(self, q: Quadruple, canceled: Int) -> Bool {
+pub spec fn Matrix.is_rotation_by(self, q: Quadruple, canceled: Int) -> Bool {
   @x.value().times(canceled) == image(q, 1, 0, 0)
     and @y.value().times(canceled) == image(q, 0, 1, 0)
     and @z.value().times(canceled) == image(q, 0, 0, 1)
@@ -35,15 +42,24 @@ pub fn Matrix.of_rotation(rotation: Quaternion) -> Matrix {
   require not rotation.is_zero()
   claim result.denominator.value() > 0
   claim any canceled: Integer { result.is_rotation_by(rotation.value(), canceled.value()) }
+  claim result.denominator.value() == rotation.value().sigma()
+  claim result.is_rotation_by(rotation.value().reduced(), rotation.value().reduced().even_part())
 
   Matrix { x, y, z, denominator } = euler_rodrigues(rotation)
   factor = gcd(gcd(x.common_factor(), y.common_factor()), z.common_factor())
-  Matrix {
+  matrix = Matrix {
     x: x.divided_exactly(factor),
     y: y.divided_exactly(factor),
     z: z.divided_exactly(factor),
     denominator: divide_exactly(denominator, factor),
   }
+
+  spec q = rotation.value()
+  prove factor.value() == factor_of_entries(q), matrix.is_rotation_by(q, factor.value())
+  proof divided_by_gcd(q)
+  proof reducing_keeps_sigma(q)
+  proof matrix.has_sigma_below(q.reduced(), q.common_factor())
+  matrix
 }
 
 fn euler_rodrigues(rotation: Quaternion) -> Matrix {

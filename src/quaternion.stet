@@ -1,9 +1,12 @@
 // Whole-number quaternions. These are exactly the rotations under which two cubic crystals share a
 // lattice of sites.
-part proofs/quaternion
+part proofs/quaternion, proofs/sigma
 
 import big { Integer }
-import ./integers { Multipliers, divide_exactly, gcd, is_gcd }
+import ./integers {
+  Multipliers, divide_exactly, divides, divides_further, divides_sum, euclid, gcd, gcd_divides,
+  is_gcd, odd_part, quotient,
+}
 import ./vector { Vector }
 
 // A turn about the axis [x y z] by 2 atan(|x y z| / w). Its multiples are the same rotation.
@@ -58,6 +61,30 @@ pub spec data Scale { factor: Int }
 pub spec fn Quadruple.scales_to(self, other: Quadruple) -> Bool {
   opaque
   any scale: Scale { scale.factor > 0 and @times(scale.factor) == other }
+}
+
+pub spec fn Quadruple.common_factor(self) -> Int { euclid(euclid(@w, @x), euclid(@y, @z)) }
+
+pub spec fn Quadruple.reduced(self) -> Quadruple {
+  opaque
+  factor = @common_factor()
+  Quadruple {
+    w: quotient(@w, factor),
+    x: quotient(@x, factor),
+    y: quotient(@y, factor),
+    z: quotient(@z, factor),
+  }
+}
+
+// The textbook's Σ. The code works it out in three other ways, and each claims to equal this.
+pub spec fn Quadruple.sigma(self) -> Int {
+  opaque
+  odd_part(@reduced().norm())
+}
+
+// What's left of the norm in lowest terms, beside Σ.
+pub spec fn Quadruple.even_part(self) -> Int {
+  if @norm() % 4 == 0 { 4 } else if @norm() % 2 == 0 { 2 } else { 1 }
 }
 
 pub fn Quaternion.new(w: Int, x: Int, y: Int, z: Int) -> Quaternion {

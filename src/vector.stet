@@ -1,6 +1,10 @@
 // Vectors with whole-number coordinates of any size.
+part proofs/vector
+
 import big { Integer }
-import ./integers { divide_exactly, gcd }
+import ./integers {
+  cancels, divide_exactly, divides, divides_gcd, euclid, gcd, quotient, shows_divides,
+}
 
 pub data Vector { x: Integer, y: Integer, z: Integer }
 
@@ -20,6 +24,16 @@ pub spec fn Triple.plus(self, other: Triple) -> Triple {
 pub spec fn Triple.times(self, n: Int) -> Triple { Triple { x: @x * n, y: @y * n, z: @z * n } }
 
 pub spec fn Triple.dot(self, other: Triple) -> Int { @x * other.x + @y * other.y + @z * other.z }
+
+pub spec fn Triple.divided_by(self, n: Int) -> Triple {
+  Triple { x: quotient(@x, n), y: quotient(@y, n), z: quotient(@z, n) }
+}
+
+pub spec fn Triple.is_multiple_of(self, n: Int) -> Bool {
+  divides(n, @x) and divides(n, @y) and divides(n, @z)
+}
+
+pub spec fn Triple.common_factor(self) -> Int { euclid(euclid(@x, @y), @z) }
 
 pub fn Vector.new(x: Int, y: Int, z: Int) -> Vector {
   Vector { x: Integer.from_int(x), y: Integer.from_int(y), z: Integer.from_int(z) }
@@ -75,7 +89,11 @@ pub fn Vector.leading_sign(self) -> Int {
   if not @x.is_zero() { @x.sign() } else if not @y.is_zero() { @y.sign() } else { @z.sign() }
 }
 
-pub fn Vector.common_factor(self) -> Integer { gcd(gcd(@x, @y), @z) }
+pub fn Vector.common_factor(self) -> Integer {
+  claim result.value() == @value().common_factor()
+
+  gcd(gcd(@x, @y), @z)
+}
 
 pub fn Vector.divided_exactly(self, factor: Integer) -> Vector {
   claim result.value().times(factor.value()) == @value()

@@ -41,3 +41,91 @@ pub proof fn scaling_keeps_order(a: Int, b: Int, n: Int) {
   require n >= 0
   claim (a * n <= b * n) == (a <= b or n == 0)
 }
+
+pub proof fn shows_divides(divisor: Int, number: Int, times: Int) {
+  require number == times * divisor
+  claim divides(divisor, number)
+
+  if divisor != 0 { prove number / divisor == times }
+}
+
+pub proof fn divides_sum(divisor: Int, a: Int, times_a: Int, b: Int, times_b: Int) {
+  require divides(divisor, a), divides(divisor, b)
+  claim divides(divisor, a * times_a + b * times_b)
+
+  times = quotient(a, divisor) * times_a + quotient(b, divisor) * times_b
+  shows_divides(divisor, a * times_a + b * times_b, times)
+}
+
+pub proof fn divides_further(small: Int, middle: Int, large: Int) {
+  require divides(small, middle), divides(middle, large)
+  claim divides(small, large)
+
+  shows_divides(small, large, quotient(middle, small) * quotient(large, middle))
+}
+
+pub proof fn gcd_divides(factor: Int, a: Int, b: Int) {
+  require is_gcd(factor, a, b)
+  claim divides(factor, a), divides(factor, b)
+
+  prove every times: Multipliers {
+    if a == times.a * factor and b == times.b * factor { divides(factor, a) and divides(factor, b) }
+  } by {
+    shows_divides(factor, a, times.a)
+    shows_divides(factor, b, times.b)
+  }
+}
+
+pub proof fn divides_gcd(divisor: Int, a: Int, b: Int) {
+  require divides(divisor, a), divides(divisor, b)
+  claim divides(divisor, euclid(a, b))
+
+  divides_any_gcd(divisor, euclid(a, b), a, b)
+}
+
+proof fn divides_any_gcd(divisor: Int, factor: Int, a: Int, b: Int) {
+  require is_gcd(factor, a, b), divides(divisor, a), divides(divisor, b)
+  claim divides(divisor, factor)
+
+  prove every times: Multipliers {
+    if factor == times.a * a + times.b * b { divides(divisor, factor) }
+  } by {
+    divides_sum(divisor, a, times.a, b, times.b)
+  }
+}
+
+pub proof fn divisors_are_equal(a: Int, b: Int) {
+  require a >= 0, b >= 0, divides(a, b), divides(b, a)
+  claim a == b
+}
+
+proof fn gcd_is_unique(factor: Int, a: Int, b: Int) {
+  require is_gcd(factor, a, b)
+  claim factor == euclid(a, b)
+
+  gcd_divides(factor, a, b)
+  gcd_divides(euclid(a, b), a, b)
+  divides_gcd(factor, a, b)
+  divides_any_gcd(euclid(a, b), factor, a, b)
+  divisors_are_equal(factor, euclid(a, b))
+}
+
+pub proof fn cancels(a: Int, b: Int, n: Int) {
+  require n != 0, a * n == b * n
+  claim a == b
+}
+
+pub proof fn product_is_odd(a: Int, b: Int) {
+  claim (a * b % 2 != 0) == (a % 2 != 0 and b % 2 != 0)
+
+  prove a * b == 2 * (a / 2 * b + a % 2 * (b / 2)) + a % 2 * (b % 2)
+}
+
+pub proof fn odd_divides_half(odd: Int, half: Int) {
+  require odd % 2 != 0, divides(odd, 2 * half)
+  claim divides(odd, half)
+
+  times = quotient(2 * half, odd)
+  product_is_odd(times, odd)
+  shows_divides(odd, half, times / 2)
+}

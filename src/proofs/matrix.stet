@@ -1,0 +1,149 @@
+// Why the matrix's denominator is Σ. Each of the two divides the other.
+part of matrix
+
+// The angle between two rotations can be had from their quaternions or from their matrices.
+proof fn trace_identity(q: Quadruple, p: Quadruple) {
+  claim 4 * q.dot(p) * q.dot(p)
+    == q.norm() * p.norm()
+      + image(q, 1, 0, 0).dot(image(p, 1, 0, 0))
+      + image(q, 0, 1, 0).dot(image(p, 0, 1, 0))
+      + image(q, 0, 0, 1).dot(image(p, 0, 0, 1))
+}
+
+proof fn cleared_column(column: Triple, denominator: Int, canceled: Int, n: Int, other: Triple) {
+  require column.times(n).is_multiple_of(denominator)
+  claim divides(denominator * canceled, n * column.times(canceled).dot(other))
+
+  whole = column.times(n).divided_by(denominator)
+  prove n * column.times(canceled).dot(other) == column.times(n).dot(other) * canceled
+  prove column.times(n) == whole.times(denominator)
+  shows_divides(denominator * canceled, n * column.times(canceled).dot(other), whole.dot(other))
+}
+
+// Only a multiple of Σ can clear the matrix of its fractions.
+pub proof fn Matrix.is_cleared_by_sigma_alone(self, q: Quadruple, canceled: Int, n: Int) {
+  require q.is_in_lowest_terms(), @is_rotation_by(q, canceled)
+  require @x.value().times(n).is_multiple_of(@denominator.value())
+  require @y.value().times(n).is_multiple_of(@denominator.value())
+  require @z.value().times(n).is_multiple_of(@denominator.value())
+  claim divides(q.sigma(), n)
+
+  prove every p: Quadruple {
+    if q.dot(p) == 1 { divides(q.norm(), 4 * n) }
+  } by {
+    cleared_column(@x.value(), @denominator.value(), canceled, n, image(p, 1, 0, 0))
+    cleared_column(@y.value(), @denominator.value(), canceled, n, image(p, 0, 1, 0))
+    cleared_column(@z.value(), @denominator.value(), canceled, n, image(p, 0, 0, 1))
+    x = image(q, 1, 0, 0).dot(image(p, 1, 0, 0))
+    y = image(q, 0, 1, 0).dot(image(p, 0, 1, 0))
+    z = image(q, 0, 0, 1).dot(image(p, 0, 0, 1))
+    trace_identity(q, p)
+    divides_total(q.norm(), n, p.norm(), x, y, z)
+  }
+
+  prove divides(q.norm(), 4 * n)
+
+  sigma_in_lowest_terms(q)
+  shows_divides(q.sigma(), q.norm(), q.even_part())
+  divides_further(q.sigma(), q.norm(), 4 * n)
+  odd_divides_half(q.sigma(), 2 * n)
+  odd_divides_half(q.sigma(), n)
+}
+
+proof fn divides_total(divisor: Int, n: Int, times: Int, x: Int, y: Int, z: Int) {
+  require divides(divisor, n * x), divides(divisor, n * y), divides(divisor, n * z)
+  require divisor * times + x + y + z == 4
+  claim divides(divisor, 4 * n)
+
+  parts = quotient(n * x, divisor) + quotient(n * y, divisor) + quotient(n * z, divisor)
+  shows_divides(divisor, 4 * n, n * times + parts)
+}
+
+proof fn even_part_cancels(q: Quadruple) {
+  require q.is_in_lowest_terms()
+  claim image(q, 1, 0, 0).is_multiple_of(q.even_part())
+  claim image(q, 0, 1, 0).is_multiple_of(q.even_part())
+  claim image(q, 0, 0, 1).is_multiple_of(q.even_part())
+
+  // Each entry is twice two products, with the norm added if it's on the diagonal.
+  Quadruple { w, x, y, z } = q
+  even_part_divides(q, y, y, z, z)
+  even_part_divides(q, x, x, z, z)
+  even_part_divides(q, x, x, y, y)
+  even_part_divides(q, x, y, w, z)
+  even_part_divides(q, x, z, w, y)
+  even_part_divides(q, y, z, w, x)
+}
+
+proof fn even_part_divides(q: Quadruple, a: Int, b: Int, c: Int, d: Int) {
+  require q.is_in_lowest_terms(), every n in [a, b, c, d] { [q.w, q.x, q.y, q.z].has(n) }
+  claim divides(q.even_part(), 2 * (a * b + c * d)), divides(q.even_part(), 2 * (a * b - c * d))
+  claim divides(q.even_part(), q.norm() - 2 * (a * b + c * d))
+
+  sigma_in_lowest_terms(q)
+  product_is_odd(a, b)
+  product_is_odd(c, d)
+}
+
+// The factor that the code cancels: the greatest that's common to all nine entries.
+spec fn factor_of_entries(q: Quadruple) -> Int {
+  opaque
+  (x, y, z) = (image(q, 1, 0, 0), image(q, 0, 1, 0), image(q, 0, 0, 1))
+  euclid(euclid(x.common_factor(), y.common_factor()), z.common_factor())
+}
+
+proof fn image_scales(q: Quadruple, n: Int) {
+  claim image(q.times(n), 1, 0, 0) == image(q, 1, 0, 0).times(n * n)
+  claim image(q.times(n), 0, 1, 0) == image(q, 0, 1, 0).times(n * n)
+  claim image(q.times(n), 0, 0, 1) == image(q, 0, 0, 1).times(n * n)
+  claim q.times(n).norm() == q.norm() * (n * n)
+}
+
+proof fn even_part_is_common(q: Quadruple, n: Int) {
+  require q.is_in_lowest_terms()
+  claim divides(q.even_part() * (n * n), factor_of_entries(q.times(n)))
+
+  even_part_cancels(q)
+  image_scales(q, n)
+  image(q, 1, 0, 0).factor_scales(q.even_part(), n * n)
+  image(q, 0, 1, 0).factor_scales(q.even_part(), n * n)
+  image(q, 0, 0, 1).factor_scales(q.even_part(), n * n)
+  x = image(q.times(n), 1, 0, 0).common_factor()
+  y = image(q.times(n), 0, 1, 0).common_factor()
+  z = image(q.times(n), 0, 0, 1).common_factor()
+  divides_gcd(q.even_part() * (n * n), x, y)
+  divides_gcd(q.even_part() * (n * n), euclid(x, y), z)
+}
+
+proof fn Matrix.drops_scale(self, q: Quadruple, canceled: Int, n: Int) {
+  require n > 0, @is_rotation_by(q.times(n), canceled * (n * n))
+  claim @is_rotation_by(q, canceled)
+
+  image_scales(q, n)
+  @x.value().times(canceled).cancels(image(q, 1, 0, 0), n * n)
+  @y.value().times(canceled).cancels(image(q, 0, 1, 0), n * n)
+  @z.value().times(canceled).cancels(image(q, 0, 0, 1), n * n)
+  cancels(@denominator.value() * canceled, q.norm(), n * n)
+}
+
+proof fn Matrix.has_sigma_below(self, q: Quadruple, n: Int) {
+  require q.is_in_lowest_terms(), n > 0, @denominator.value() > 0
+  require @is_rotation_by(q.times(n), factor_of_entries(q.times(n)))
+  claim @denominator.value() == q.sigma(), @is_rotation_by(q, q.even_part())
+
+  sigma_in_lowest_terms(q)
+  even_part_is_common(q, n)
+  denominator = @denominator.value()
+  more = quotient(factor_of_entries(q.times(n)), q.even_part() * (n * n))
+  prove factor_of_entries(q.times(n)) == more * q.even_part() * (n * n)
+  @drops_scale(q, more * q.even_part(), n)
+  cancels(denominator * more, q.sigma(), q.even_part())
+  shows_divides(denominator, q.sigma(), more)
+
+  @x.value().scales_to_multiple(denominator)
+  @y.value().scales_to_multiple(denominator)
+  @z.value().scales_to_multiple(denominator)
+  @is_cleared_by_sigma_alone(q, more * q.even_part(), denominator)
+  divisors_are_equal(denominator, q.sigma())
+  cancels(more, 1, denominator)
+}
