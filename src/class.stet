@@ -1,11 +1,12 @@
 // The classification of a boundary, and its usual name, such as Σ13b.
 import big { Integer }
 import ./matrix { Matrix }
-import ./quaternion { Quaternion }
+import ./quaternion { Quaternion, sigma_in_lowest_terms }
 import ./symmetry { is_same_boundary }
 
 // All the rotations that describe one boundary.
 pub type Class { pub readonly disorientation: Quaternion }
+  claim @disorientation.value().is_in_lowest_terms()
 
 const letters = "abcdefghijklmnopqrstuvwxyz"
 
@@ -16,6 +17,10 @@ const max_lettered_sigma = 48 * letters.size
 pub fn Class.of_rotation(rotation: Quaternion) -> Class {
   require not rotation.is_zero()
   claim is_same_boundary(rotation.value(), result.disorientation.value())
+  claim result.disorientation.value().sigma() == rotation.value().sigma() by {
+    sigma_in_lowest_terms(result.disorientation.value())
+    symmetry.boundary_has_one_sigma(rotation.value(), result.disorientation.value())
+  }
 
   Class { disorientation: symmetry.disorientation(rotation) }
 }
@@ -44,7 +49,11 @@ pub proof fn class_is_the_smallest_turn(one: Quaternion, other: Quaternion) {
 }
 
 // In cubic crystals, Σ is the denominator of the rotation's matrix.
-pub fn Class.sigma(self) -> Integer { Matrix.of_rotation(@disorientation).denominator }
+pub fn Class.sigma(self) -> Integer {
+  claim result.value() == @disorientation.value().sigma()
+
+  Matrix.of_rotation(@disorientation).denominator
+}
 
 // The order of the published tables within one Σ: by angle, and then by axis.
 pub fn Class.comes_before(self, other: Class) -> Bool {

@@ -98,7 +98,7 @@ pub fn Quaternion.new(w: Int, x: Int, y: Int, z: Int) -> Quaternion {
 
 // Zero is the one quaternion that isn't a rotation.
 pub fn Quaternion.is_zero(self) -> Bool {
-  claim result or @value().norm() > 0
+  claim result == (@value().norm() == 0)
 
   @w.is_zero() and @x.is_zero() and @y.is_zero() and @z.is_zero()
 }

@@ -3,18 +3,34 @@
 // The rotations within a tolerance are a narrow cone around the measured quaternion, and the exact
 // ones are the whole-number points inside it. The search walks out along the cone. It needs no
 // table and no symmetries, since every description of every boundary is such a point.
+part proofs/search
+
 import ./class { Class }
+import ./integers { gcds_regroup, small_gcd_is_euclid }
 import ./measured { Measured, deviation_places }
-import ./quaternion { Quaternion }
+import ./quaternion { Quadruple, Quaternion, factor_is_one_in_lowest_terms, sigma_in_lowest_terms }
 
 // In degrees. The least is a thousand times the step that deviations are rounded to, and no two
 // rotations are further apart than the most.
 pub type Tolerance = F64 where 0.000_001 <= it <= 180.0, "must be from 0.000001 to 180 degrees"
 
 // A whole-number quaternion in lowest terms, and its distance in degrees from the measurement.
-pub data Match { parts: [Int; 4], sigma: Int, deviation: F64 }
+pub type Match {
+  pub readonly parts: [Int; 4],
+  pub readonly sigma: Int,
+  pub readonly deviation: F64,
+}
+  claim quadruple(@parts).is_in_lowest_terms() and @sigma == quadruple(@parts).sigma()
 
-pub fn Match.rotation(self) -> Quaternion { Quaternion(@parts[0], @parts[1], @parts[2], @parts[3]) }
+spec fn quadruple(parts: [Int; 4]) -> Quadruple {
+  Quadruple { w: parts[0], x: parts[1], y: parts[2], z: parts[3] }
+}
+
+pub fn Match.rotation(self) -> Quaternion {
+  claim result.value() == quadruple(@parts)
+
+  Quaternion(@parts[0], @parts[1], @parts[2], @parts[3])
+}
 
 spec fn Match.is_within(self, measured: Measured, tolerance: Tolerance) -> Bool {
   @deviation == measured.deviation(@parts) and @deviation <= tolerance
@@ -73,8 +89,8 @@ fn span(part: F64, spread: F64, length: Int) -> Span {
 fn Search.consider(edit self, parts: [Int; 4]) {
   // A denser match is never given up, and never passed over.
   claim if old @best is some(earlier) { @best is some(best) and best.sigma <= earlier.sigma }
-  claim if @measured.deviation(parts) <= @tolerance and is_in_lowest_terms(parts) {
-    @best is some(best) and best.sigma <= sigma_of(parts)
+  claim if @measured.deviation(parts) <= @tolerance and quadruple(parts).is_in_lowest_terms() {
+    @best is some(best) and best.sigma <= quadruple(parts).sigma()
   }
 
   sigma = sigma_of(parts)
@@ -88,11 +104,19 @@ fn Search.consider(edit self, parts: [Int; 4]) {
 }
 
 fn is_in_lowest_terms(parts: [Int; 4]) -> Bool {
-  parts[0].gcd(parts[1]).gcd(parts[2]).gcd(parts[3]) == 1
+  claim result == quadruple(parts).is_in_lowest_terms()
+
+  factor = parts[0].gcd(parts[1]).gcd(parts[2]).gcd(parts[3])
+  proof factor_tells_lowest_terms(parts, factor)
+  factor == 1
 }
 
 // For a quaternion in lowest terms, Σ is the odd part of the norm, which 8 never divides.
 fn sigma_of(parts: [Int; 4]) -> Int {
+  claim if quadruple(parts).is_in_lowest_terms() { result == quadruple(parts).sigma() } by {
+    sigma_in_lowest_terms(quadruple(parts))
+  }
+
   [w, x, y, z] = parts
   norm = w * w + x * x + y * y + z * z
   if norm % 4 == 0 { norm / 4 } else if norm % 2 == 0 { norm / 2 } else { norm }

@@ -1,11 +1,14 @@
 // Removes the cube's symmetries from a rotation, by the method of H. Grimmer, Acta Cryst. A30, 685
 // (1974). Turning either crystal onto itself, or swapping the two, gives up to 24 × 24 × 2
 // rotations that describe one boundary.
-part proofs/boundary, proofs/symmetry
+part proofs/boundary, proofs/boundary_sigma, proofs/symmetry
 
 import big { Integer }
-import ./integers { scaling_keeps_order }
-import ./quaternion { Quadruple, Quaternion, Scale, lowest_terms_are_unique, scales_further }
+import ./integers { divisor_is_no_larger, scaling_keeps_order, shows_divides }
+import ./quaternion {
+  Quadruple, Quaternion, Scale, divided_by_gcd, divides_multiples_of_parts, lowest_terms_are_unique,
+  reducing_keeps_sigma, scales_further, scaling_keeps_sigma, sigma_in_lowest_terms,
+}
 
 pub type Axis = x | y | z
 

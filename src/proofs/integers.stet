@@ -129,3 +129,65 @@ pub proof fn odd_divides_half(odd: Int, half: Int) {
   product_is_odd(times, odd)
   shows_divides(odd, half, times / 2)
 }
+
+pub proof fn remainder_tells(divisor: Int, number: Int) {
+  require divisor > 0
+  claim (number % divisor == 0) == divides(divisor, number)
+
+  if number % divisor == 0 { shows_divides(divisor, number, number / divisor) }
+}
+
+pub proof fn divisor_is_no_larger(divisor: Int, number: Int) {
+  require divides(divisor, number), number != 0
+  claim divisor != 0, divisor <= max(number, -number)
+}
+
+pub proof fn small_gcd_is_euclid(a: Int, b: Int) {
+  require Int.min_value() < a <= Int.max_value(), Int.min_value() < b <= Int.max_value()
+  claim a.gcd(b) == euclid(a, b)
+
+  if a != 0 or b != 0 {
+    (small, exact) = (a.gcd(b), euclid(a, b))
+    gcd_divides(exact, a, b)
+    divisor_is_no_larger(exact, if a != 0 { a } else { b })
+    remainder_tells(small, a)
+    remainder_tells(small, b)
+    divides_gcd(small, a, b)
+    remainder_tells(exact, a)
+    remainder_tells(exact, b)
+    remainder_tells(exact, small)
+    divisors_are_equal(small, exact)
+  }
+}
+
+// The divisors of a gcd are just the common divisors.
+proof fn divides_both(divisor: Int, a: Int, b: Int) {
+  claim divides(divisor, euclid(a, b)) == (divides(divisor, a) and divides(divisor, b))
+
+  gcd_divides(euclid(a, b), a, b)
+  if divides(divisor, a) and divides(divisor, b) { divides_gcd(divisor, a, b) }
+  if divides(divisor, euclid(a, b)) {
+    divides_further(divisor, euclid(a, b), a)
+    divides_further(divisor, euclid(a, b), b)
+  }
+}
+
+proof fn divides_all_three(divisor: Int, a: Int, b: Int, c: Int) {
+  claim divides(divisor, euclid(euclid(a, b), c)) == divides(divisor, euclid(a, euclid(b, c)))
+
+  divides_both(divisor, euclid(a, b), c)
+  divides_both(divisor, a, b)
+  divides_both(divisor, a, euclid(b, c))
+  divides_both(divisor, b, c)
+}
+
+pub proof fn gcds_regroup(a: Int, b: Int, c: Int) {
+  claim euclid(euclid(a, b), c) == euclid(a, euclid(b, c))
+
+  (left, right) = (euclid(euclid(a, b), c), euclid(a, euclid(b, c)))
+  shows_divides(left, left, 1)
+  shows_divides(right, right, 1)
+  divides_all_three(left, a, b, c)
+  divides_all_three(right, a, b, c)
+  divisors_are_equal(left, right)
+}

@@ -83,3 +83,37 @@ pub proof fn reducing_keeps_sigma(q: Quadruple) {
   divided_by_gcd(q)
   sigma_in_lowest_terms(q.reduced())
 }
+
+proof fn negating_keeps_lowest_terms(q: Quadruple) {
+  require q.is_in_lowest_terms()
+  claim q.times(-1).is_in_lowest_terms()
+
+  prove every times: Quadruple {
+    if q.dot(times) == 1 { q.times(-1).is_in_lowest_terms() }
+  } by {
+    prove q.times(-1).dot(times.times(-1)) == 1
+  }
+}
+
+pub proof fn scaling_keeps_sigma(q: Quadruple, n: Int) {
+  require q.norm() > 0, n != 0
+  claim q.times(n).norm() > 0, q.times(n).sigma() == q.sigma()
+
+  divided_by_gcd(q)
+  prove q.times(n).norm() == n * n * q.norm()
+  prove q.times(n).norm() > 0
+  if n > 0 {
+    reduces_to(q.times(n), q.reduced(), q.common_factor() * n)
+  } else {
+    negating_keeps_lowest_terms(q.reduced())
+    reduces_to(q.times(n), q.reduced().times(-1), q.common_factor() * -n)
+    prove q.reduced().times(-1).norm() == q.reduced().norm()
+  }
+}
+
+pub proof fn factor_is_one_in_lowest_terms(q: Quadruple) {
+  claim (q.common_factor() == 1) == q.is_in_lowest_terms()
+
+  if q.is_in_lowest_terms() { sigma_in_lowest_terms(q) }
+  if q.norm() > 0 { divided_by_gcd(q) } else { prove q == Quadruple { w: 0, x: 0, y: 0, z: 0 } }
+}
