@@ -2,8 +2,8 @@
 part proofs/cell
 
 import big { Integer }
-import ./integers { Multipliers, divide_exactly, divide_to_nearest, gcd, is_gcd }
-import ./vector { Triple, Vector }
+import ./integers { Multipliers, divide_exactly, divide_to_nearest, divides, gcd, is_gcd }
+import ./vector { Triple, Vector, combination, determinant, determinant_divides }
 
 pub data Cell { a: Vector, b: Vector, c: Vector }
 
@@ -15,8 +15,10 @@ pub spec fn Congruence.holds(self, site: Triple) -> Bool {
 }
 
 pub spec fn Cell.site_at(self, steps: Triple) -> Triple {
-  @a.value().times(steps.x).plus(@b.value().times(steps.y)).plus(@c.value().times(steps.z))
+  combination(@a.value(), @b.value(), @c.value(), steps)
 }
+
+pub spec fn Cell.signed_volume(self) -> Int { determinant(@a.value(), @b.value(), @c.value()) }
 
 // Whether whole steps along the cell's edges lead from the origin to the site.
 pub spec fn Cell.reaches(self, site: Triple) -> Bool {
@@ -48,7 +50,11 @@ pub fn Cell.site(self, along_a: Int, along_b: Int, along_c: Int) -> Vector {
 }
 
 // This is negative for a left-handed cell.
-pub fn Cell.volume(self) -> Integer { @a.cross(@b).dot(@c) }
+pub fn Cell.volume(self) -> Integer {
+  claim result.value() == @signed_volume()
+
+  @a.cross(@b).dot(@c)
+}
 
 // Enlarges the cell, so that it reaches just those of its sites that obey the rule. It's left with
 // the shortest edges that do.
@@ -56,6 +62,8 @@ pub fn Cell.restrict(edit self, rule: Congruence) {
   claim every site: Triple {
     @reaches(site) == ((old self).reaches(site) and rule.holds(site))
   }
+
+  claim @signed_volume() >= 0
 
   // Once b and c are perpendicular to the weights, the rule is only about the steps along a.
   @make_b_perpendicular(rule.weights)
@@ -96,6 +104,7 @@ fn Cell.stretch_a(edit self, rule: Congruence) {
 // Minkowski reduction.
 pub fn Cell.shorten(edit self) {
   claim @has_same_sites(old self)
+  claim @signed_volume() >= 0
 
   loop {
     @sort_edges()
@@ -178,6 +187,7 @@ fn Cell.add_to_c(edit self, times_a: Integer, times_b: Integer) {
 
 fn Cell.choose_signs(edit self) {
   claim @has_same_sites(old self)
+  claim @signed_volume() >= 0
 
   if @a.leading_sign() < 0 { @a = @a.negated() }
   if @b.leading_sign() < 0 { @b = @b.negated() }

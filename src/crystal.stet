@@ -1,15 +1,43 @@
 // A cubic crystal with a site at the origin. Points are given in the coordinates of crystal A, the
 // one that isn't rotated.
-import ./cell { Cell, Congruence }
+part proofs/crystal
+
+import ./cell { Cell, Congruence, reaches_its_edges, sites_span_whole_cells }
+import ./integers {
+  cancels, divides, divides_further, divisors_are_equal, odd_divides_half, product_is_odd, quotient,
+  remainder_tells, shows_divides,
+}
 import ./matrix { Matrix }
-import ./quaternion { Quaternion }
-import ./vector { Triple, Vector }
+import ./quaternion { Quadruple, Quaternion, divides_multiples_of_parts, sigma_in_lowest_terms }
+import ./vector {
+  Triple, Vector, combination, combination_scales, cramers_rule, determinant, determinant_divides,
+  determinant_scales,
+}
 
 // Centered lattices are measured in half edges, so that every site has whole-number coordinates.
 pub table Lattice | title: Str            | unit: Str         | units_per_edge: Int {
   sc              | "simple cubic"        | "cube edges"      | 1
   bcc             | "body-centered cubic" | "half cube edges" | 2
   fcc             | "face-centered cubic" | "half cube edges" | 2
+}
+
+// Whether a crystal has a site at these coordinates along its own axes.
+pub spec fn Lattice.has_site(self, coordinates: Triple) -> Bool {
+  Triple { x, y, z } = coordinates
+  match self {
+    :sc => true
+    :bcc => (x + y) % 2 == 0 and (y + z) % 2 == 0
+    :fcc => (x + y + z) % 2 == 0
+  }
+}
+
+// The volume for each site. A centered cube is 8 units, and has 2 sites in bcc and 4 in fcc.
+pub spec fn Lattice.site_volume(self) -> Int {
+  match self {
+    :sc => 1
+    :bcc => 4
+    :fcc => 2
+  }
 }
 
 pub data Crystal { lattice: Lattice, axes: Matrix } where axes.denominator.sign() > 0
@@ -19,6 +47,8 @@ pub fn Crystal.unrotated(lattice: Lattice) -> Crystal {
   claim every point: Triple {
     result.numerators(point) == point.times(result.axes.denominator.value())
   }
+
+  claim every point: Triple { result.has_site(point) == lattice.has_site(point) }
 
   Crystal { lattice, axes: Matrix.identity() }
 }
@@ -51,6 +81,8 @@ pub fn Crystal.intersect(self, edit cell: Cell) {
     cell.reaches(point) == ((old cell).reaches(point) and @has_site(point))
   }
 
+  claim cell.signed_volume() >= 0
+
   Matrix { x, y, z, denominator } = @axes
   cell.restrict(Congruence { weights: x, modulus: denominator })
   cell.restrict(Congruence { weights: y, modulus: denominator })
@@ -68,6 +100,8 @@ pub fn Crystal.intersect(self, edit cell: Cell) {
 
 // A cell that holds exactly one site, in a crystal's own coordinates.
 pub fn Lattice.primitive_cell(self) -> Cell {
+  claim result.signed_volume() == @site_volume() by { @cell_holds_one_site(result) }
+
   var cell = Cell.unit_cube()
   Crystal.unrotated(self).intersect(edit cell)
   cell

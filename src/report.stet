@@ -28,6 +28,18 @@ pub fn near(lattice: Lattice, found: Match, tolerance: Tolerance) -> Text {
     + exact(lattice, found.rotation())
 }
 
+// The Σ that a match was chosen by is the one in its name and the one in its shared fraction.
+pub proof fn sigmas_agree(lattice: Lattice, found: Match) {
+  spec rotation = found.rotation()
+
+  require not rotation.is_zero()
+  require Class.of_rotation(rotation).sigma() returns _,
+    Bicrystal(lattice, rotation).sigma() returns _
+
+  claim Class.of_rotation(rotation).sigma().value() == found.sigma
+  claim Bicrystal(lattice, rotation).sigma().value() == found.sigma
+}
+
 fn class_section(class: Class, pair: Bicrystal) -> Text {
   "Class:         {class.name()}, {describe(class.disorientation)}\n"
     + "Shared sites:  {fraction(pair.sigma())}\n"

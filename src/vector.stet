@@ -25,6 +25,20 @@ pub spec fn Triple.times(self, n: Int) -> Triple { Triple { x: @x * n, y: @y * n
 
 pub spec fn Triple.dot(self, other: Triple) -> Int { @x * other.x + @y * other.y + @z * other.z }
 
+pub spec fn Triple.cross(self, other: Triple) -> Triple {
+  Triple {
+    x: @y * other.z - @z * other.y,
+    y: @z * other.x - @x * other.z,
+    z: @x * other.y - @y * other.x,
+  }
+}
+
+pub spec fn determinant(a: Triple, b: Triple, c: Triple) -> Int { a.cross(b).dot(c) }
+
+pub spec fn combination(a: Triple, b: Triple, c: Triple, steps: Triple) -> Triple {
+  a.times(steps.x).plus(b.times(steps.y)).plus(c.times(steps.z))
+}
+
 pub spec fn Triple.divided_by(self, n: Int) -> Triple {
   Triple { x: quotient(@x, n), y: quotient(@y, n), z: quotient(@z, n) }
 }
@@ -64,6 +78,8 @@ pub fn Vector.dot(self, other: Vector) -> Integer {
 }
 
 pub fn Vector.cross(self, other: Vector) -> Vector {
+  claim result.value() == @value().cross(other.value())
+
   Vector {
     x: @y.mul(other.z).sub(@z.mul(other.y)),
     y: @z.mul(other.x).sub(@x.mul(other.z)),

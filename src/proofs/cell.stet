@@ -107,6 +107,13 @@ proof fn repeats_with_period(count: Int, size: Int, modulus: Int, factor: Int, p
   }
 }
 
+proof fn stretching_scales_steps(start: Cell, end: Cell, period: Int, steps: Triple) {
+  require end.a.value() == start.a.value().times(period), end.b == start.b, end.c == start.c
+  claim end.site_at(steps) == start.site_at(Triple { ..steps, x: steps.x * period })
+
+  prove start.a.value().times(period).times(steps.x) == start.a.value().times(steps.x * period)
+}
+
 proof fn stretching_restricts(start: Cell, end: Cell, rule: Congruence, factor: Int, period: Int) {
   require rule.weights.value().dot(start.b.value()) == 0
   require rule.weights.value().dot(start.c.value()) == 0
@@ -127,6 +134,7 @@ proof fn stretching_restricts(start: Cell, end: Cell, rule: Congruence, factor: 
   prove every steps: Triple {
     start.reaches(end.site_at(steps)) and rule.holds(end.site_at(steps))
   } by {
+    stretching_scales_steps(start, end, period, steps)
     reaches_by(start, end.site_at(steps), Triple { ..steps, x: steps.x * period })
     leaves_no_remainder(steps.x * period, steps.x, period)
   }
@@ -135,6 +143,24 @@ proof fn stretching_restricts(start: Cell, end: Cell, rule: Congruence, factor: 
     if rule.holds(start.site_at(steps)) { end.reaches(start.site_at(steps)) }
   } by {
     prove steps.x == steps.x / period * period
+    stretching_scales_steps(start, end, period, Triple { ..steps, x: steps.x / period })
     reaches_by(end, start.site_at(steps), Triple { ..steps, x: steps.x / period })
+  }
+}
+
+pub proof fn sites_span_whole_cells(cell: Cell, p: Triple, q: Triple, r: Triple) {
+  require cell.reaches(p), cell.reaches(q), cell.reaches(r)
+  claim divides(cell.signed_volume(), determinant(p, q, r))
+
+  prove every to_p: Triple {
+    every to_q: Triple {
+      every to_r: Triple {
+        if cell.site_at(to_p) == p and cell.site_at(to_q) == q and cell.site_at(to_r) == r {
+          divides(cell.signed_volume(), determinant(p, q, r))
+        }
+      }
+    }
+  } by {
+    determinant_divides(cell.a.value(), cell.b.value(), cell.c.value(), to_p, to_q, to_r)
   }
 }

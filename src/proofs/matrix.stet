@@ -147,3 +147,68 @@ proof fn Matrix.has_sigma_below(self, q: Quadruple, n: Int) {
   divisors_are_equal(denominator, q.sigma())
   cancels(more, 1, denominator)
 }
+
+spec fn axis_of(q: Quadruple) -> Triple { Triple { x: q.x, y: q.y, z: q.z } }
+
+pub proof fn Matrix.turns_axis_back(self, q: Quadruple, canceled: Int, p: Quadruple) {
+  require @is_rotation_by(q, canceled), canceled != 0
+  claim @x.value().dot(axis_of(q.after(p))) == p.after(q).x * @denominator.value()
+  claim @y.value().dot(axis_of(q.after(p))) == p.after(q).y * @denominator.value()
+  claim @z.value().dot(axis_of(q.after(p))) == p.after(q).z * @denominator.value()
+
+  (axis, back, denominator) = (axis_of(q.after(p)), p.after(q), @denominator.value())
+  prove image(q, 1, 0, 0).dot(axis) == back.x * q.norm()
+  prove image(q, 0, 1, 0).dot(axis) == back.y * q.norm()
+  prove image(q, 0, 0, 1).dot(axis) == back.z * q.norm()
+  dot_cancels(@x.value(), axis, back.x, denominator, canceled)
+  dot_cancels(@y.value(), axis, back.y, denominator, canceled)
+  dot_cancels(@z.value(), axis, back.z, denominator, canceled)
+}
+
+proof fn dot_cancels(column: Triple, other: Triple, n: Int, denominator: Int, canceled: Int) {
+  require canceled != 0, column.times(canceled).dot(other) == n * (denominator * canceled)
+  claim column.dot(other) == n * denominator
+
+  cancels(column.dot(other), n * denominator, canceled)
+}
+
+spec fn has_length(vector: Triple, length: Int) -> Bool { vector.dot(vector) == length * length }
+
+spec fn rows_and_columns_have_length(x: Triple, y: Triple, z: Triple, length: Int) -> Bool {
+  has_length(x, length)
+    and has_length(y, length)
+    and has_length(z, length)
+    and has_length(Triple { x: x.x, y: y.x, z: z.x }, length)
+    and has_length(Triple { x: x.y, y: y.y, z: z.y }, length)
+    and has_length(Triple { x: x.z, y: y.z, z: z.z }, length)
+}
+
+proof fn length_cancels(vector: Triple, length: Int, n: Int) {
+  require n != 0, has_length(vector.times(n), length * n)
+  claim has_length(vector, length)
+
+  cancels(vector.dot(vector), length * length, n * n)
+}
+
+proof fn images_have_one_length(q: Quadruple) {
+  claim rows_and_columns_have_length(
+    image(q, 1, 0, 0),
+    image(q, 0, 1, 0),
+    image(q, 0, 0, 1),
+    q.norm(),
+  )
+}
+
+pub proof fn Matrix.has_unit_lengths(self, q: Quadruple, canceled: Int) {
+  require @is_rotation_by(q, canceled), canceled != 0
+  claim rows_and_columns_have_length(@x.value(), @y.value(), @z.value(), @denominator.value())
+
+  (x, y, z, length) = (@x.value(), @y.value(), @z.value(), @denominator.value())
+  images_have_one_length(q)
+  length_cancels(x, length, canceled)
+  length_cancels(y, length, canceled)
+  length_cancels(z, length, canceled)
+  length_cancels(Triple { x: x.x, y: y.x, z: z.x }, length, canceled)
+  length_cancels(Triple { x: x.y, y: y.y, z: z.y }, length, canceled)
+  length_cancels(Triple { x: x.z, y: y.z, z: z.z }, length, canceled)
+}

@@ -27,3 +27,41 @@ pub proof fn Triple.factor_scales(self, factor: Int, n: Int) {
   divides_gcd(factor * n, @x * n, @y * n)
   divides_gcd(factor * n, euclid(@x * n, @y * n), @z * n)
 }
+
+pub proof fn combination_scales(a: Triple, b: Triple, c: Triple, steps: Triple, n: Int) {
+  claim combination(a, b, c, steps.times(n)) == combination(a, b, c, steps).times(n)
+}
+
+pub proof fn cramers_rule(a: Triple, b: Triple, c: Triple, v: Triple) {
+  claim v.times(determinant(a, b, c)) == combination(b.cross(c), c.cross(a), a.cross(b), Triple {
+    x: v.dot(a),
+    y: v.dot(b),
+    z: v.dot(c),
+  })
+}
+
+pub proof fn determinant_scales(a: Triple, b: Triple, c: Triple, n: Int) {
+  claim determinant(a.times(n), b.times(n), c.times(n)) == determinant(a, b, c) * (n * n * n)
+}
+
+pub proof fn cross_of_combinations(a: Triple, b: Triple, c: Triple, p: Triple, q: Triple) {
+  claim combination(a, b, c, p).cross(combination(a, b, c, q))
+    == combination(b.cross(c), c.cross(a), a.cross(b), p.cross(q))
+}
+
+proof fn dot_of_combinations(a: Triple, b: Triple, c: Triple, p: Triple, q: Triple) {
+  claim combination(b.cross(c), c.cross(a), a.cross(b), p).dot(combination(a, b, c, q))
+    == p.dot(q) * determinant(a, b, c)
+}
+
+pub proof fn determinant_divides(a: Triple, b: Triple, c: Triple, p: Triple, q: Triple, r: Triple) {
+  claim divides(
+    determinant(a, b, c),
+    determinant(combination(a, b, c, p), combination(a, b, c, q), combination(a, b, c, r)),
+  )
+
+  cross_of_combinations(a, b, c, p, q)
+  dot_of_combinations(a, b, c, p.cross(q), r)
+  spanned = determinant(combination(a, b, c, p), combination(a, b, c, q), combination(a, b, c, r))
+  shows_divides(determinant(a, b, c), spanned, determinant(p, q, r))
+}
