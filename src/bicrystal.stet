@@ -14,6 +14,7 @@ pub type Bicrystal { pub readonly a: Crystal, pub readonly b: Crystal, pub reado
   }
   // The cell holds one shared site, and as many sites of each crystal as the matrix's denominator.
   claim @cell.signed_volume() == @b.axes.denominator.value() * @a.lattice.site_volume()
+  claim @cell.is_reduced()
 
 // Crystal B is crystal A, turned by the rotation.
 pub fn Bicrystal.new(lattice: Lattice, rotation: Quaternion) -> Bicrystal {

@@ -1,8 +1,10 @@
 // A repeating cell, and the lattice of sites that it reaches.
-part proofs/cell
+part proofs/cell, proofs/reduction
 
 import big { Integer }
-import ./integers { Multipliers, divide_exactly, divide_to_nearest, divides, gcd, is_gcd }
+import ./integers {
+  Multipliers, divide_exactly, divide_to_nearest, divides, gcd, is_gcd, scaling_keeps_order,
+}
 import ./vector { Triple, Vector, combination, determinant, determinant_divides }
 
 pub data Cell { a: Vector, b: Vector, c: Vector }
@@ -30,6 +32,43 @@ pub spec fn Cell.has_same_sites(self, other: Cell) -> Bool {
   every site: Triple { @reaches(site) == other.reaches(site) }
 }
 
+// Whether neither adding the step nor taking it away makes the edge shorter.
+spec fn is_short_against(edge: Triple, step: Triple) -> Bool {
+  -step.squared_length() <= 2 * edge.dot(step) <= step.squared_length()
+}
+
+spec fn is_short_against_others(a: Triple, b: Triple, c: Triple) -> Bool {
+  is_short_against(c, a)
+    and is_short_against(c, b)
+    and is_short_against(c, a.plus(b))
+    and is_short_against(c, a.plus(b.times(-1)))
+}
+
+// Minkowski's conditions.
+spec fn are_reduced(a: Triple, b: Triple, c: Triple) -> Bool {
+  0 < a.squared_length() <= b.squared_length() <= c.squared_length()
+    and is_short_against(b, a)
+    and is_short_against_others(a, b, c)
+}
+
+pub spec fn Cell.is_reduced(self) -> Bool {
+  opaque
+  are_reduced(@a.value(), @b.value(), @c.value())
+}
+
+// No site is nearer than a, none off a's line is nearer than b, and none off their plane than c.
+pub proof fn reduced_edges_are_shortest(cell: Cell, steps: Triple) {
+  spec length = cell.site_at(steps).squared_length()
+
+  require cell.is_reduced(), not steps.is_zero()
+
+  claim length >= cell.a.value().squared_length()
+  claim if steps.y != 0 or steps.z != 0 { length >= cell.b.value().squared_length() }
+  claim if steps.z != 0 { length >= cell.c.value().squared_length() }
+
+  reduced_sites_are_long(cell, steps)
+}
+
 pub proof fn reaches_its_edges(cell: Cell) {
   claim cell.reaches(cell.a.value()), cell.reaches(cell.b.value()), cell.reaches(cell.c.value())
 
@@ -45,6 +84,8 @@ pub fn Cell.unit_cube() -> Cell {
 }
 
 pub fn Cell.site(self, along_a: Int, along_b: Int, along_c: Int) -> Vector {
+  claim result.value() == @site_at(Triple { x: along_a, y: along_b, z: along_c })
+
   steps = Vector(along_a, along_b, along_c)
   @a.times(steps.x).plus(@b.times(steps.y)).plus(@c.times(steps.z))
 }
@@ -63,7 +104,7 @@ pub fn Cell.restrict(edit self, rule: Congruence) {
     @reaches(site) == ((old self).reaches(site) and rule.holds(site))
   }
 
-  claim @signed_volume() >= 0
+  claim @is_reduced() and @signed_volume() >= 0
 
   // Once b and c are perpendicular to the weights, the rule is only about the steps along a.
   @make_b_perpendicular(rule.weights)
@@ -104,7 +145,7 @@ fn Cell.stretch_a(edit self, rule: Congruence) {
 // Minkowski reduction.
 pub fn Cell.shorten(edit self) {
   claim @has_same_sites(old self)
-  claim @signed_volume() >= 0
+  claim @is_reduced() and @signed_volume() >= 0
 
   loop {
     @sort_edges()
@@ -116,6 +157,7 @@ pub fn Cell.shorten(edit self) {
 
 fn Cell.sort_edges(edit self) {
   claim @has_same_sites(old self)
+  claim @a.value().squared_length() <= @b.value().squared_length() <= @c.value().squared_length()
 
   if @b.comes_before(@a) { @swap_a_and_b() }
   if @c.comes_before(@b) { @swap_b_and_c() }
@@ -125,22 +167,34 @@ fn Cell.sort_edges(edit self) {
 // How many times to add the step to make the edge shortest. It's 0 unless the edge gets strictly
 // shorter, which is why `shorten` ends.
 fn steps_to_shorten(edge: Vector, step: Vector) -> Integer {
+  claim step.value().squared_length() > 0
+  claim (result.value() == 0) == is_short_against(edge.value(), step.value())
+
   divide_to_nearest(edge.dot(step), step.squared_length()).neg()
 }
 
 // Returns false if b is already as short as a can make it.
 fn Cell.shorten_b(edit self) -> Bool {
   claim @has_same_sites(old self)
+  claim if not result {
+    self == old self
+      and @a.value().squared_length() > 0
+      and is_short_against(@b.value(), @a.value())
+  }
 
   times = steps_to_shorten(@b, @a)
+  if times.is_zero() { return false }
   @add_a_to_b(times)
-  not times.is_zero()
+  true
 }
 
 // Returns false if c is already as short as a and b can make it. Once those two are short, only
 // they, their sum and their difference need to be tried.
 fn Cell.shorten_c(edit self) -> Bool {
   claim @has_same_sites(old self)
+  claim if not result {
+    self == old self and is_short_against_others(@a.value(), @b.value(), @c.value())
+  }
 
   for (along_a, along_b) in [(1, 0), (0, 1), (1, 1), (1, -1)] {
     times = steps_to_shorten(@c, @site(along_a, along_b, 0))
@@ -186,11 +240,15 @@ fn Cell.add_to_c(edit self, times_a: Integer, times_b: Integer) {
 }
 
 fn Cell.choose_signs(edit self) {
+  proved require @is_reduced()
   claim @has_same_sites(old self)
-  claim @signed_volume() >= 0
+  claim @is_reduced() and @signed_volume() >= 0
 
+  proof reversing_keeps_reduced(@a.value(), @b.value(), @c.value())
   if @a.leading_sign() < 0 { @a = @a.negated() }
+  proof reversing_keeps_reduced(@a.value(), @b.value(), @c.value())
   if @b.leading_sign() < 0 { @b = @b.negated() }
+  proof reversing_keeps_reduced(@a.value(), @b.value(), @c.value())
   if @volume().negative { @c = @c.negated() }
   proof reversing_keeps_sites(old self, self)
 }

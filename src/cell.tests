@@ -5,6 +5,10 @@ fn Cell.contains(self, site: Vector) -> Bool {
   )
 }
 
+fn Vector.is_shorter_than(self, other: Vector) -> Bool {
+  @squared_length().compare(other.squared_length()) < 0
+}
+
 type Modulus = Int where 1 <= it <= 12
 
 test "a restricted cell reaches just the sites that obey the rule" (

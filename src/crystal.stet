@@ -81,7 +81,7 @@ pub fn Crystal.intersect(self, edit cell: Cell) {
     cell.reaches(point) == ((old cell).reaches(point) and @has_site(point))
   }
 
-  claim cell.signed_volume() >= 0
+  claim cell.is_reduced() and cell.signed_volume() >= 0
 
   Matrix { x, y, z, denominator } = @axes
   cell.restrict(Congruence { weights: x, modulus: denominator })

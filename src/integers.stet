@@ -88,6 +88,11 @@ pub fn divide_exactly(number: Integer, factor: Integer) -> Integer {
 
 // Rounds to the nearest whole number. Halves go toward zero.
 pub fn divide_to_nearest(number: Integer, divisor: Integer) -> Integer {
+  claim divisor.value() != 0
+  claim if divisor.value() > 0 {
+    (result.value() == 0) == (-divisor.value() <= 2 * number.value() <= divisor.value())
+  }
+
   number.div_rounded(divisor, :half_down) else panic("a divisor isn't zero")
 }
 

@@ -1,41 +1,152 @@
 // The planes in which shared sites lie most densely. A boundary along one of them fits well.
+part proofs/planes
+
 import big { Integer }
-import ./cell { Cell }
+import ./cell { Cell, near_sites_are_short, reaches_by, reduced_sites_are_long }
 import ./crystal { Crystal }
-import ./vector { Vector }
+import ./integers {
+  Multipliers, cancels, euclid, gcd_divides, gcd_is_unique, gcd_with_zero, quotient,
+  scaling_keeps_order, small_gcd_is_euclid,
+}
+import ./quaternion { Scale }
+import ./vector { Triple, Vector, combination_scales, cross_of_combinations }
 
 // A family of parallel planes of shared sites. `area` is perpendicular to them, and its length is
 // the area for each shared site in one of them. So the shorter it is, the denser they are.
-pub data Plane { area: Vector }
+pub type Plane { pub readonly area: Vector, pub readonly squared_area: Integer }
+  claim @squared_area.value() == @area.value().squared_length()
+
+fn Plane.new(take area: Vector) -> Plane { Plane { squared_area: area.squared_length(), area } }
+
+// The order of Vector.comes_before. It multiplies nothing, so a proof knows that each call returns.
+fn Plane.comes_before(self, other: Plane) -> Bool {
+  (@squared_area.compare(other.squared_area), @area.compare_by_axes(other.area)) < (0, (0, 0))
+}
+
+spec fn Plane.sparseness(self) -> Int { @squared_area.value() }
+
+spec fn is_densest_first(planes: [Plane]) -> Bool {
+  every at in 0..planes.size {
+    every earlier in 0..at { planes[earlier].sparseness() <= planes[at].sparseness() }
+  }
+}
+
+spec data Pair { p: Triple, q: Triple }
+
+// Whether two of the cell's sites span this area. The least that any two span in a plane is that
+// plane's area for each site.
+spec fn is_spanned(cell: Cell, area: Triple) -> Bool {
+  opaque
+  any sites: Pair {
+    cell.reaches(sites.p) and cell.reaches(sites.q) and sites.p.cross(sites.q) == area
+  }
+}
+
+// Whether the area lies in one of the planes, and is a whole number of times that plane's own.
+spec fn is_listed(planes: [Plane], area: Triple) -> Bool {
+  opaque
+  any plane in planes {
+    any scale: Scale { plane.area.value().times(scale.factor) == area }
+  }
+}
 
 const listed_count = 6
 
 // How far to look along each edge of the reduced cell of areas. The planes a, b, b ± a and b ± 2a
-// are six, so a listed area has |v|² ≤ |b|² + 6|a|². In a reduced cell, that leaves at most 3 steps
-// along b or c, and 5 along a. Listing more planes would need a new bound.
+// are six, so a listed area has |v|² ≤ |b|² + 6|a|². The proof shows that no such plane is further
+// away than this. Listing more planes would need a new bound.
 const max_steps = 5
 
 // Returns the six densest planes and any that tie with the last of them, densest first.
 pub fn densest(cell: Cell) -> List<Plane> {
-  // The areas are a lattice too: the reciprocal lattice, times the cell's volume.
-  var areas = Cell { a: cell.b.cross(cell.c), b: cell.c.cross(cell.a), c: cell.a.cross(cell.b) }
-  areas.shorten()
+  claim result.size >= listed_count and is_densest_first(result)
+  claim every plane in result {
+    not plane.area.value().is_zero() and is_spanned(cell, plane.area.value())
+  }
 
-  var planes = List<Plane>()
-  for i in -max_steps..=max_steps {
-    for j in -max_steps..=max_steps {
-      for k in -max_steps..=max_steps {
-        // A multiple or the reverse of an area would be the same plane again.
-        if i.gcd(j).gcd(k) != 1 { continue }
-        area = areas.site(i, j, k)
-        if area.leading_sign() > 0 { planes.push(Plane { area }) }
+  // No plane that's left out is as densely shared as one that's listed.
+  claim every area: Triple {
+    every plane in result {
+      if is_spanned(cell, area)
+          and not area.is_zero()
+          and area.squared_length() <= plane.sparseness() {
+        is_listed(result, area)
       }
     }
   }
 
-  planes.sort_with((one, other) => one.area.comes_before(other.area))
+  areas = cell_of_areas(cell)
+  planes = densest_first(nearby_planes(areas))
   last = planes[listed_count - 1]
-  planes.filter(plane => not last.area.is_shorter_than(plane.area))
+  listed = as_dense_as(planes, last)
+  proof last_is_within_limit(planes, areas)
+  proof first_planes_are_kept(planes, listed_count)
+  proof dense_areas_are_listed(listed, areas, last.sparseness())
+  listed
+}
+
+// The areas are a lattice too: the reciprocal lattice, times the cell's volume.
+fn cell_of_areas(cell: Cell) -> Cell {
+  claim result.is_reduced()
+  claim every area: Triple { result.reaches(area) == is_spanned(cell, area) }
+
+  var areas = Cell { a: cell.b.cross(cell.c), b: cell.c.cross(cell.a), c: cell.a.cross(cell.b) }
+  proof crossed_edges_reach_areas(cell, areas)
+  areas.shorten()
+  areas
+}
+
+fn nearby_planes(areas: Cell) -> List<Plane> {
+  claim has_candidates(result, areas) and are_reached(result, areas)
+
+  var planes = List<Plane>()
+  for i in -max_steps..=max_steps {
+    invariant has_candidates_before(planes, areas, i, -max_steps, -max_steps),
+      are_reached(planes, areas)
+
+    for j in -max_steps..=max_steps {
+      invariant has_candidates_before(planes, areas, i, j, -max_steps), are_reached(planes, areas)
+
+      for k in -max_steps..=max_steps {
+        invariant has_candidates_before(planes, areas, i, j, k), are_reached(planes, areas)
+
+        if plane_at(areas, i, j, k) is some(plane) { planes.push(plane) }
+      }
+    }
+  }
+
+  planes
+}
+
+// Returns none for a multiple or the reverse of an area, which would be the same plane again.
+fn plane_at(areas: Cell, i: Int, j: Int, k: Int) -> Plane? {
+  spec steps = Triple { x: i, y: j, z: k }
+  claim (result is not none) == is_candidate(areas, steps)
+  claim if result is some(plane) {
+    plane.area.value() == areas.site_at(steps) and are_reached([plane], areas)
+  }
+
+  factor = i.gcd(j).gcd(k)
+  proof small_gcd_is_euclid(i, j)
+  proof small_gcd_is_euclid(i.gcd(j), k)
+  if factor != 1 { return none }
+  area = areas.site(i, j, k)
+  proof reaches_by(areas, area.value(), steps)
+  if area.leading_sign() > 0 { Plane(area) } else { none }
+}
+
+fn densest_first(take planes: List<Plane>) -> List<Plane> {
+  claim is_permutation(result, old planes) and is_densest_first(result)
+
+  prove is_strict_weak_order(planes, (one, other) => one.comes_before(other))
+  planes.sort_with((one, other) => one.comes_before(other))
+  planes
+}
+
+fn as_dense_as(planes: [Plane], last: Plane) -> List<Plane> {
+  claim result == planes.filter(plane => plane.sparseness() <= last.sparseness())
+
+  planes.filter(plane => plane.squared_area.compare(last.squared_area) <= 0)
 }
 
 // The plane's own Σ: one in this many of a crystal's sites in the plane is shared. It's how many

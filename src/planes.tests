@@ -14,7 +14,7 @@ test "a twin's densest plane is its mirror, where every site is shared" {
 
 test "where (1 0 0) meets (2 -1 2), a third of one's sites are all of the other's" {
   pair = Bicrystal(:sc, Quaternion(3, 1, 1, 1))
-  plane = Plane { area: Vector(3, 0, 0) }
+  plane = Plane(Vector(3, 0, 0))
   expect densest(pair.cell).has(plane)
   expect pair.b.miller_indices(plane.area) == Vector(2, -1, 2)
   expect plane.sigma(pair.a).to_int() == 3
@@ -23,7 +23,7 @@ test "where (1 0 0) meets (2 -1 2), a third of one's sites are all of the other'
 
 test "where (2 2 -1) meets (1 0 0), it's the other way around" {
   pair = Bicrystal(:sc, Quaternion(3, 1, 1, 1))
-  plane = Plane { area: Vector(2, 2, -1) }
+  plane = Plane(Vector(2, 2, -1))
   expect pair.b.miller_indices(plane.area) == Vector(1, 0, 0)
   expect plane.sigma(pair.a).to_int() == 1
   expect plane.sigma(pair.b).to_int() == 3
@@ -99,7 +99,7 @@ test "agrees with trying every pair of nearby shared sites" (
   expected = smallest_areas(sites, max_product)
   expect planes.size == expected.size and planes.all(plane => expected.has("{plane.area}"))
   for at in 1..planes.size {
-    expect not planes[at].area.is_shorter_than(planes[at - 1].area)
+    expect planes[at].area.squared_length().compare(planes[at - 1].area.squared_length()) >= 0
   }
 }
 

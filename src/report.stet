@@ -71,7 +71,7 @@ fn planes_section(pair: Bicrystal) -> Text {
     ["in A", "in B", "area per shared site", "A's sites shared", "B's sites shared"],
   ]
   for plane in planes.densest(pair.cell) {
-    area = root_over(plane.area.squared_length(), pair.a.lattice.units_per_edge.pow(2))
+    area = root_over(plane.squared_area, pair.a.lattice.units_per_edge.pow(2))
     rows.push([
       "({pair.a.miller_indices(plane.area)})",
       "({pair.b.miller_indices(plane.area)})",

@@ -3,7 +3,8 @@ part proofs/vector
 
 import big { Integer }
 import ./integers {
-  cancels, divide_exactly, divides, divides_gcd, euclid, gcd, quotient, shows_divides,
+  cancels, divide_exactly, divides, divides_gcd, divides_further, euclid, gcd, gcd_divides,
+  quotient, shows_divides,
 }
 
 pub data Vector { x: Integer, y: Integer, z: Integer }
@@ -24,6 +25,13 @@ pub spec fn Triple.plus(self, other: Triple) -> Triple {
 pub spec fn Triple.times(self, n: Int) -> Triple { Triple { x: @x * n, y: @y * n, z: @z * n } }
 
 pub spec fn Triple.dot(self, other: Triple) -> Int { @x * other.x + @y * other.y + @z * other.z }
+
+pub spec fn Triple.squared_length(self) -> Int { @dot(self) }
+
+pub spec fn Triple.is_zero(self) -> Bool { @x == 0 and @y == 0 and @z == 0 }
+
+// Of a vector and its reverse, just one is forward, unless they're zero.
+pub spec fn Triple.is_forward(self) -> Bool { (@x, @y, @z) > (0, 0, 0) }
 
 pub spec fn Triple.cross(self, other: Triple) -> Triple {
   Triple {
@@ -89,19 +97,23 @@ pub fn Vector.cross(self, other: Vector) -> Vector {
 
 pub fn Vector.squared_length(self) -> Integer { @dot(self) }
 
-pub fn Vector.is_shorter_than(self, other: Vector) -> Bool {
-  @squared_length().compare(other.squared_length()) < 0
-}
-
 // The order in which vectors are listed: shortest first, and then nearest to the x and y axes.
 pub fn Vector.comes_before(self, other: Vector) -> Bool {
-  by_length = @squared_length().compare(other.squared_length())
-  by_axes = (other.x.magnitude.compare(@x.magnitude), other.y.magnitude.compare(@y.magnitude))
-  (by_length, by_axes) < (0, (0, 0))
+  claim if @value().squared_length() != other.value().squared_length() {
+    result == (@value().squared_length() < other.value().squared_length())
+  }
+
+  (@squared_length().compare(other.squared_length()), @compare_by_axes(other)) < (0, (0, 0))
+}
+
+pub fn Vector.compare_by_axes(self, other: Vector) -> (Int, Int) {
+  (other.x.magnitude.compare(@x.magnitude), other.y.magnitude.compare(@y.magnitude))
 }
 
 // The sign of the first coordinate that isn't zero, or 0 if they all are.
 pub fn Vector.leading_sign(self) -> Int {
+  claim (result > 0) == @value().is_forward()
+
   if not @x.is_zero() { @x.sign() } else if not @y.is_zero() { @y.sign() } else { @z.sign() }
 }
 

@@ -1,6 +1,6 @@
 part of cell
 
-proof fn reaches_by(cell: Cell, site: Triple, steps: Triple) {
+pub proof fn reaches_by(cell: Cell, site: Triple, steps: Triple) {
   require cell.site_at(steps) == site
   claim cell.reaches(site)
 }

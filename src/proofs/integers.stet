@@ -6,7 +6,7 @@ proof fn shows_gcd(factor: Int, a: Int, b: Int, quotients: Multipliers, bezout: 
   claim is_gcd(factor, a, b)
 }
 
-proof fn gcd_with_zero(a: Int) {
+pub proof fn gcd_with_zero(a: Int) {
   claim is_gcd(max(a, -a), a, 0)
 
   sign = Multipliers { a: if a < 0 { -1 } else { 1 }, b: 0 }
@@ -99,7 +99,7 @@ pub proof fn divisors_are_equal(a: Int, b: Int) {
   claim a == b
 }
 
-proof fn gcd_is_unique(factor: Int, a: Int, b: Int) {
+pub proof fn gcd_is_unique(factor: Int, a: Int, b: Int) {
   require is_gcd(factor, a, b)
   claim factor == euclid(a, b)
 

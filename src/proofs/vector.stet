@@ -65,3 +65,12 @@ pub proof fn determinant_divides(a: Triple, b: Triple, c: Triple, p: Triple, q: 
   spanned = determinant(combination(a, b, c, p), combination(a, b, c, q), combination(a, b, c, r))
   shows_divides(determinant(a, b, c), spanned, determinant(p, q, r))
 }
+
+pub proof fn Triple.factor_divides(self) {
+  claim @common_factor() >= 0, @is_multiple_of(@common_factor())
+
+  gcd_divides(euclid(@x, @y), @x, @y)
+  gcd_divides(@common_factor(), euclid(@x, @y), @z)
+  divides_further(@common_factor(), euclid(@x, @y), @x)
+  divides_further(@common_factor(), euclid(@x, @y), @y)
+}
