@@ -79,6 +79,94 @@ fn expect_best_of_all(turn: Turn, tolerance: Tolerance) {
   }
 }
 
+// The deviation from the exact products of the parts, so that it keeps its digits however small it
+// is. The program rounds its own to nine places.
+fn fine_degrees_between(p: Turn, q: Turn) -> F64 {
+  var minors = List<Int>()
+  for i in 0..4 {
+    for j in 0..i { minors.push(p[i] * q[j] - p[j] * q[i]) }
+  }
+
+  2.0 * (model.length(minors) / (model.length(p) * model.length(q))).asin().to_degrees()
+}
+
+const rounding_error = 0.51e-9
+
+fn random_turn(edit rng: random.Rng, largest: Int) -> Turn {
+  var turn = [0; 4]
+  while turn == [0; 4] {
+    for edit part in turn { part = rng.below(2 * largest + 1) - largest }
+  }
+
+  turn
+}
+
+// The whole numbers from just below to just above a part's share of n.
+fn nearest_parts(n: Int, ratio: F64, slack: F64) -> List<Int> {
+  low = (F64(n) * (ratio - slack)).floor().to_int() else panic("a ratio is at most 1")
+  high = (F64(n) * (ratio + slack)).ceil().to_int() else panic("a ratio is at most 1")
+  List.filled_by(high - low + 1, at => low + at)
+}
+
+// This has no shells. It counts up the largest part, and rounds the other three both ways.
+fn expect_best_along_line(turn: Turn, tolerance: Tolerance) {
+  found = simplest_match(measure(turn), tolerance)
+  expect found.sigma == model.sigma(found.parts) and found.deviation <= tolerance
+  expect (found.deviation - fine_degrees_between(turn, found.parts)).abs() <= rounding_error
+
+  largest = turn.find_max_by(part => part.abs()) else panic("a turn has parts")
+  ratios = [1, 2, 3].map(after => F64(turn[(largest + after) % 4]) / F64(turn[largest]))
+
+  // The largest part is at least half of the length, so a ratio moves by at most twice the
+  // tolerance.
+  slack = 3.0 * tolerance.to_radians()
+  for n in 1..=(4 * found.sigma).isqrt() {
+    for a in nearest_parts(n, ratios[0], slack) {
+      for b in nearest_parts(n, ratios[1], slack) {
+        for c in nearest_parts(n, ratios[2], slack) {
+          var rival = [0; 4]
+          for after, part in [n, a, b, c] { rival[(largest + after) % 4] = part }
+          deviation = fine_degrees_between(turn, rival)
+          if deviation + rounding_error <= tolerance {
+            expect (found.sigma, found.deviation)
+              <= (model.sigma(rival), deviation + rounding_error)
+          }
+        }
+      }
+    }
+  }
+}
+
+test "agrees with walking along the measurement, at tolerances from 0.0001° to 0.5°" (seed: u32) {
+  var rng = random.new(seed)
+  turn = random_turn(edit rng, 1_000_000_000)
+  expect_best_along_line(turn, 0.000_1 * 5000.0.pow(rng.float()))
+}
+
+test "agrees with walking along the measurement, down to the narrowest tolerance" {
+  set_time_limit(120s)
+  var rng = random.new(each(0..4))
+  expect_best_along_line(random_turn(edit rng, 1_000_000_000), each(0.000_01, 0.000_001))
+}
+
+// A box leaves the cone no room where a part is zero, and the measurement is off along that part.
+// The angle is past the tolerance, by less than what's rounded away.
+test "a match at the very edge of the tolerance is found" (seed: u32, at: u8, is_below: Bool) {
+  var rng = random.new(seed)
+  var planted = random_turn(edit rng, 30)
+  planted[at % 4] = 0
+  if planted == [0; 4] { return }
+
+  for tolerance in [0.000_001, 0.000_1, 0.01, 0.4] {
+    var parts = measure(planted).parts
+    parts[at % 4] = ((tolerance + 0.4e-9).to_radians() / 2.0).tan()
+      * if is_below { -1.0 } else { 1.0 }
+    measured = Measured.from_quaternion(parts)
+    expect measured.deviation(planted) == tolerance
+    expect simplest_match(measured, tolerance).sigma <= model.sigma(planted)
+  }
+}
+
 test "every description of a measurement gets the same class" (
   parts: [i8; 4],
   left: u8,
