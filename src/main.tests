@@ -1,5 +1,6 @@
 // These tests run the real main on a simulated machine.
 import server/scenarios { CommandResult, run_command }
+import ./model
 import ./printout
 
 fn with_tool(scene: fn()) { scenarios.run(main, autostart: false, scene) }
@@ -67,6 +68,20 @@ test "a match is given in the axes that it was measured in" with scenarios {
   with_tool(() => {
     expect run_command("near --angle 179 --axis 1 -2 1 -t 1").stdout
       .ends_with(run_command("exact 0 1 -2 1").stdout)
+  })
+}
+
+test "the report of a match obeys every rule, and its rotation is within the tolerance"
+    with scenarios {
+  with_tool(() => {
+    half = 47.3.to_radians() / 2.0
+    axis = [2, -7, 3].map(part => F64(part) * half.sin() / model.length([2, -7, 3]))
+    measured = [half.cos(), axis[0], axis[1], axis[2]]
+    for (lattice, tolerance) in [(Lattice.sc, 5.0), (:bcc, 0.1), (:fcc, 0.001)] {
+      output =
+        run_command("near --angle 47.3 --axis 2 -7 3 -t {tolerance} -l {lattice.name}").stdout
+      printout.expect_report_near(lattice, measured, tolerance, output)
+    }
   })
 }
 

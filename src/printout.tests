@@ -41,6 +41,22 @@ pub fn expect_report_of(lattice: Lattice, rotation: Turn, report: Str) {
   expect_planes(lattice, rotation, edges, planes.lines())
 }
 
+// Rule 6. `measured` is a quaternion of length 1.
+pub fn expect_report_near(lattice: Lattice, measured: [F64; 4], tolerance: F64, report: Str) {
+  (first, some(rest)) = report.cut('\n') else panic("no report")
+  printed = between(first, "Deviation:     ", "°, within the tolerance of {tolerance}°")
+  (_, some(parts)) = rest.lines()[3].cut_text("quaternion ") else panic("no quaternion")
+  [w, x, y, z] = parts.split(' ').map(word => whole(word)) else panic("not a quaternion")
+  expect_report_of(lattice, [w, x, y, z], rest)
+
+  // The shorter chord between the two quaternions spans half of the deviation.
+  unit = [w, x, y, z].map(part => F64(part) / model.length([w, x, y, z]))
+  chords =
+    [1.0, -1.0].map(sign => [0, 1, 2, 3].sum(at => (unit[at] - sign * measured[at]).powi(2)).sqrt())
+  deviation = 4.0 * (min(chords[0], chords[1]) / 2.0).asin().to_degrees()
+  expect rounds_to(deviation, printed, 9) and deviation <= tolerance
+}
+
 fn expect_description(turn: Turn, text: Str) {
   [w, x, y, z] = turn
   turning = between(text, "", ", quaternion {w} {x} {y} {z}")

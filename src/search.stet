@@ -36,36 +36,149 @@ spec fn Match.is_within(self, measured: Measured, tolerance: Tolerance) -> Bool 
   @deviation == measured.deviation(@parts) and @deviation <= tolerance
 }
 
+// Whether the quaternion could be a match. Every exact rotation has one that's in lowest terms.
+spec fn is_candidate(parts: [Int; 4], measured: Measured, tolerance: Tolerance) -> Bool {
+  quadruple(parts).is_in_lowest_terms() and measured.deviation(parts) <= tolerance
+}
+
+spec fn Match.is_as_good_as(self, rival: [Int; 4], measured: Measured) -> Bool {
+  sigma = quadruple(rival).sigma()
+  @sigma < sigma or (@sigma == sigma and @deviation <= measured.deviation(rival))
+}
+
+// Whether the quaternion is from `length - 1` to `length` long, and at length 1 would have each
+// part within the spread of the center's.
+spec fn is_in_shell(parts: [Int; 4], center: [F64; 4], spread: F64, length: Int) -> Bool {
+  length >= 1
+    and (length - 1) * (length - 1) < quadruple(parts).norm() <= length * length
+    and every at in 0..4 {
+      is_near(parts[at], center[at], spread, radius_of(parts, length))
+    }
+}
+
+// The clamp only tells the prover that the root of a square is exact.
+spec fn radius_of(parts: [Int; 4], length: Int) -> F64 {
+  (w, x, y, z) = (F64(parts[0]), F64(parts[1]), F64(parts[2]), F64(parts[3]))
+  min(max((w * w + x * x + y * y + z * z).sqrt(), F64(length - 1)), F64(length))
+}
+
+spec fn is_near(n: Int, part: F64, spread: F64, radius: F64) -> Bool {
+  (part - spread) * radius < F64(n) < (part + spread) * radius
+}
+
+// A quaternion turns by half of its rotation's angle. The margin covers a deviation's rounding.
+fn spread_of(tolerance: Tolerance) -> F64 {
+  (tolerance + 0.1.powi(deviation_places)).to_radians() / 2.0
+}
+
 // Returns the rotation with the lowest Σ within the tolerance, and the nearest one if there are
 // several. There always is one, since a cone that's long enough holds a whole-number point.
 pub fn simplest_match(measured: Measured, tolerance: Tolerance) -> Match {
   claim result.is_within(measured, tolerance)
 
-  var search = Search { measured, tolerance, best: none }, length = 0
+  // Nothing in the cone beats the match, however far out it is. That a candidate or its negative is
+  // in the cone is a fact about the arc tangent, which only search.tests checks.
+  claim every rival: [Int; 4] {
+    every length: Int {
+      if is_candidate(rival, measured, tolerance)
+          and is_in_shell(rival, measured.parts, spread_of(tolerance), length) {
+        result.is_as_good_as(rival, measured)
+      }
+    }
+  }
 
-  // A quaternion turns by half of its rotation's angle. The margin covers a deviation's rounding.
-  spread = (tolerance + 0.1.powi(deviation_places)).to_radians() / 2.0
+  var search = Search { measured, tolerance, best: none }, length = 0
+  spread = spread_of(tolerance)
   loop {
+    invariant length >= 0,
+      identical(search.measured, measured),
+      identical(search.tolerance, tolerance)
+    invariant every rival: [Int; 4] {
+      every done: Int {
+        if done <= length and is_in_shell(rival, measured.parts, spread, done) {
+          search.has_weighed(rival)
+        }
+      }
+    }
+
     length += 1
     search.scan_shell(length, spread)
 
     // Σ is at least a quarter of a squared length, so nothing longer can beat the best or tie it.
-    if search.best is some(best) and 4 * best.sigma <= length * length { return best }
+    if search.best is some(best) and 4 * best.sigma <= length * length {
+      proof longer_has_higher_sigma(best.sigma, length)
+      return best
+    }
   }
 }
+
+// The square of a greater length would overflow.
+type Length = Int where 1 <= it <= 3_037_000_499
 
 type Search { measured: Measured, tolerance: Tolerance, best: Match? }
   claim if @best is some(best) { best.is_within(@measured, @tolerance) }
 
+spec fn Search.has_weighed(self, rival: [Int; 4]) -> Bool {
+  opaque
+  if is_candidate(rival, @measured, @tolerance) {
+    @best is some(best) and best.is_as_good_as(rival, @measured)
+  }
+}
+
+// A better match is never given up.
+spec fn Search.follows(self, earlier: Search) -> Bool {
+  identical(@measured, earlier.measured)
+    and identical(@tolerance, earlier.tolerance)
+    and every rival: [Int; 4] {
+      if earlier.has_weighed(rival) { @has_weighed(rival) }
+    }
+}
+
 // Tries a box around the part of the cone whose lengths are from `length - 1` to `length`.
-fn Search.scan_shell(edit self, length: Int, spread: F64) {
+fn Search.scan_shell(edit self, length: Length, spread: F64) {
+  claim @follows(old self)
+  claim every rival: [Int; 4] {
+    if is_in_shell(rival, @measured.parts, spread, length) { @has_weighed(rival) }
+  }
+
   center = @measured.parts
   (ws, xs) = (span(center[0], spread, length), span(center[1], spread, length))
   (ys, zs) = (span(center[2], spread, length), span(center[3], spread, length))
+  prove every rival: [Int; 4] {
+    if is_in_shell(rival, center, spread, length) { is_in_box(rival, [ws, xs, ys, zs]) }
+  } by {
+    shell_is_bounded(rival, length)
+    radius = radius_of(rival, length)
+    prove is_near(rival[0], center[0], spread, radius), ws.low <= rival[0] <= ws.high
+    prove is_near(rival[1], center[1], spread, radius), xs.low <= rival[1] <= xs.high
+    prove is_near(rival[2], center[2], spread, radius), ys.low <= rival[2] <= ys.high
+    prove is_near(rival[3], center[3], spread, radius), zs.low <= rival[3] <= zs.high
+  }
+
+  @scan_box([ws, xs, ys, zs])
+}
+
+fn Search.scan_box(edit self, box: [Span; 4]) {
+  claim @follows(old self)
+  claim every rival: [Int; 4] {
+    if is_in_box(rival, box) { @has_weighed(rival) }
+  }
+
+  [ws, xs, ys, zs] = box
   for w in ws.low..=ws.high {
+    invariant @follows(old self), @has_weighed_before(box, w, xs.low, ys.low, zs.low)
+
     for x in xs.low..=xs.high {
+      invariant @follows(old self), @has_weighed_before(box, w, x, ys.low, zs.low)
+
       for y in ys.low..=ys.high {
-        for z in zs.low..=zs.high { @consider([w, x, y, z]) }
+        invariant @follows(old self), @has_weighed_before(box, w, x, y, zs.low)
+
+        for z in zs.low..=zs.high {
+          invariant @follows(old self), @has_weighed_before(box, w, x, y, z)
+
+          @consider([w, x, y, z])
+        }
       }
     }
   }
@@ -74,7 +187,20 @@ fn Search.scan_shell(edit self, length: Int, spread: F64) {
 data Span { low: Int, high: Int }
 
 // The whole numbers that one part can be in a shell, if at length 1 it's within `spread` of `part`.
-fn span(part: F64, spread: F64, length: Int) -> Span {
+fn span(part: F64, spread: F64, length: Length) -> Span {
+  claim every n: Int {
+    every radius: F64 {
+      if is_small(n)
+          and F64(length - 1) <= radius <= F64(length)
+          and is_near(n, part, spread, radius) {
+        result.low <= n <= result.high
+      }
+    }
+  } by {
+    ends_bound_product(part - spread, F64(length - 1), radius, F64(length), n)
+    ends_bound_product(part + spread, F64(length - 1), radius, F64(length), n)
+  }
+
   (inner, outer) = (F64(length - 1), F64(length))
   low = min((part - spread) * inner, (part - spread) * outer)
   high = max((part + spread) * inner, (part + spread) * outer)
@@ -87,11 +213,7 @@ fn span(part: F64, spread: F64, length: Int) -> Span {
 // Keeps the quaternion if it's within the tolerance and beats the best so far. The cheapest tests
 // come first.
 fn Search.consider(edit self, parts: [Int; 4]) {
-  // A denser match is never given up, and never passed over.
-  claim if old @best is some(earlier) { @best is some(best) and best.sigma <= earlier.sigma }
-  claim if @measured.deviation(parts) <= @tolerance and quadruple(parts).is_in_lowest_terms() {
-    @best is some(best) and best.sigma <= quadruple(parts).sigma()
-  }
+  claim @follows(old self) and @has_weighed(parts)
 
   sigma = sigma_of(parts)
   if @best is some(best) and best.sigma < sigma { return }
@@ -124,6 +246,11 @@ fn sigma_of(parts: [Int; 4]) -> Int {
 
 // A dead heat goes by class, so that it ends the same however the measurement was described.
 fn Match.beats(self, other: Match) -> Bool {
+  claim if @sigma != other.sigma { result == (@sigma < other.sigma) }
+  claim if @sigma == other.sigma and @deviation != other.deviation {
+    result == (@deviation < other.deviation)
+  }
+
   if @sigma != other.sigma { return @sigma < other.sigma }
   if @deviation != other.deviation { return @deviation < other.deviation }
   Class.of_rotation(@rotation()).comes_before(Class.of_rotation(other.rotation()))

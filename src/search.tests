@@ -167,6 +167,45 @@ test "a match at the very edge of the tolerance is found" (seed: u32, at: u8, is
   }
 }
 
+data EdgeCase { parts: Turn, length: Int, measured: Measured, tolerance: Tolerance }
+
+// A quaternion, and a measurement that's as far from it as a tolerance allows. Of q and -q, it's
+// the one on the measurement's side. The proof of `simplest_match` relies on its being in the cone.
+fn edge_case(seed: u32) -> EdgeCase {
+  tested claim is_in_shell(
+    result.parts,
+    result.measured.parts,
+    spread_of(result.tolerance),
+    result.length,
+  )
+
+  var rng = random.new(seed)
+  parts = random_turn(edit rng, [1, 3, 100, 1_000_000][rng.below(4)])
+  tolerance = (1e-6 * 1.8e8.pow(F64(rng.below(101)) / 100.0)).round_to(deviation_places)
+
+  // Multiplying by a quaternion with no w gives a perpendicular one.
+  var across = random_turn(edit rng, [1, 1000][rng.below(2)])
+  across[0] = 0
+  if across == [0; 4] { across[1] = 1 }
+  away = model.multiply(parts, across)
+  half = min(tolerance + 0.45e-9, 180.0).to_radians() / 2.0
+  var sum = [0.0; 4]
+  for at in 0..4 {
+    sum[at] = half.cos() * F64(parts[at]) / model.length(parts)
+      + half.sin() * F64(away[at]) / model.length(away)
+  }
+
+  length = (model.norm(parts) - 1).isqrt() + 1
+  measured = Measured.from_quaternion(sum) catch _ { panic("its length is 1") }
+  EdgeCase { parts, length, measured, tolerance }
+}
+
+test "what's at the edge of a tolerance is in the cone, and its negative is as near" (seed: u32) {
+  EdgeCase { parts, measured, tolerance, .. } = edge_case(seed)
+  expect measured.deviation(parts) == tolerance
+  expect measured.deviation(model.multiply(parts, [-1, 0, 0, 0])) == tolerance
+}
+
 test "every description of a measurement gets the same class" (
   parts: [i8; 4],
   left: u8,
