@@ -85,6 +85,13 @@ test "the report of a match obeys every rule, and its rotation is within the tol
   })
 }
 
+test "each part of a measured quaternion reaches the search" with scenarios {
+  with_tool(() => {
+    expect run_command("near --quaternion 0.7 -0.2 0.5 0.3 -t 0.01").stdout
+      == "Deviation:     0°, within the tolerance of 0.01°\n" + run_command("exact 7 -2 5 3").stdout
+  })
+}
+
 test "a measurement that isn't one rotation and a tolerance is refused" with scenarios {
   with_tool(() => {
     for rotation in [
