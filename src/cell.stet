@@ -244,6 +244,7 @@ fn Cell.choose_signs(edit self) {
   claim @has_same_sites(old self)
   claim @is_reduced() and @signed_volume() >= 0
 
+  // Each of the three reversals keeps the cell reduced.
   proof reversing_keeps_reduced(@a.value(), @b.value(), @c.value())
   if @a.leading_sign() < 0 { @a = @a.negated() }
   proof reversing_keeps_reduced(@a.value(), @b.value(), @c.value())

@@ -5,10 +5,10 @@ part proofs/crystal
 import ./cell { Cell, Congruence, reaches_its_edges, sites_span_whole_cells }
 import ./integers {
   cancels, divides, divides_further, divisors_are_equal, odd_divides_half, product_is_odd, quotient,
-  remainder_tells, shows_divides,
+  shows_divides,
 }
 import ./matrix { Matrix }
-import ./quaternion { Quadruple, Quaternion, divides_multiples_of_parts, sigma_in_lowest_terms }
+import ./quaternion { Quadruple, divides_multiples_of_parts, sigma_in_lowest_terms }
 import ./vector {
   Triple, Vector, combination, combination_scales, cramers_rule, determinant, determinant_divides,
   determinant_scales,

@@ -5,8 +5,7 @@ import big { Integer }
 import ./cell { Cell, near_sites_are_short, reaches_by, reduced_sites_are_long }
 import ./crystal { Crystal }
 import ./integers {
-  Multipliers, cancels, euclid, gcd_divides, gcd_is_unique, gcd_with_zero, quotient,
-  scaling_keeps_order, small_gcd_is_euclid,
+  Multipliers, euclid, gcd_divides, quotient, scaling_keeps_order, small_gcd_is_euclid,
 }
 import ./quaternion { Scale }
 import ./vector { Triple, Vector, combination_scales, cross_of_combinations }
@@ -100,6 +99,8 @@ fn nearby_planes(areas: Cell) -> List<Plane> {
   claim has_candidates(result, areas) and are_reached(result, areas)
 
   var planes = List<Plane>()
+
+  // At each level, the invariant says that no candidate so far was passed over.
   for i in -max_steps..=max_steps {
     invariant has_candidates_before(planes, areas, i, -max_steps, -max_steps),
       are_reached(planes, areas)
@@ -128,17 +129,14 @@ fn plane_at(areas: Cell, i: Int, j: Int, k: Int) -> Plane? {
 
   factor = i.gcd(j).gcd(k)
   proof small_gcd_is_euclid(i, j)
-  proof small_gcd_is_euclid(i.gcd(j), k)
   if factor != 1 { return none }
   area = areas.site(i, j, k)
-  proof reaches_by(areas, area.value(), steps)
   if area.leading_sign() > 0 { Plane(area) } else { none }
 }
 
 fn densest_first(take planes: List<Plane>) -> List<Plane> {
   claim is_permutation(result, old planes) and is_densest_first(result)
 
-  prove is_strict_weak_order(planes, (one, other) => one.comes_before(other))
   planes.sort_with((one, other) => one.comes_before(other))
   planes
 }

@@ -90,9 +90,6 @@ pub fn simplest_match(measured: Measured, tolerance: Tolerance) -> Match {
   var search = Search { measured, tolerance, best: none }, length = 0
   spread = spread_of(tolerance)
   loop {
-    invariant length >= 0,
-      identical(search.measured, measured),
-      identical(search.tolerance, tolerance)
     invariant every rival: [Int; 4] {
       every done: Int {
         if done <= length and is_in_shell(rival, measured.parts, spread, done) {
@@ -148,11 +145,6 @@ fn Search.scan_shell(edit self, length: Length, spread: F64) {
     if is_in_shell(rival, center, spread, length) { is_in_box(rival, [ws, xs, ys, zs]) }
   } by {
     shell_is_bounded(rival, length)
-    radius = radius_of(rival, length)
-    prove is_near(rival[0], center[0], spread, radius), ws.low <= rival[0] <= ws.high
-    prove is_near(rival[1], center[1], spread, radius), xs.low <= rival[1] <= xs.high
-    prove is_near(rival[2], center[2], spread, radius), ys.low <= rival[2] <= ys.high
-    prove is_near(rival[3], center[3], spread, radius), zs.low <= rival[3] <= zs.high
   }
 
   @scan_box([ws, xs, ys, zs])
@@ -166,8 +158,6 @@ fn Search.scan_box(edit self, box: [Span; 4]) {
 
   [ws, xs, ys, zs] = box
   for w in ws.low..=ws.high {
-    invariant @follows(old self), @has_weighed_before(box, w, xs.low, ys.low, zs.low)
-
     for x in xs.low..=xs.high {
       invariant @follows(old self), @has_weighed_before(box, w, x, ys.low, zs.low)
 

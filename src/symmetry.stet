@@ -4,7 +4,7 @@
 part proofs/boundary, proofs/boundary_sigma, proofs/symmetry
 
 import big { Integer }
-import ./integers { divisor_is_no_larger, scaling_keeps_order, shows_divides }
+import ./integers { scaling_keeps_order, shows_divides }
 import ./quaternion {
   Quadruple, Quaternion, Scale, divided_by_gcd, divides_multiples_of_parts, lowest_terms_are_unique,
   reducing_keeps_sigma, scales_further, scaling_keeps_sigma, sigma_in_lowest_terms,

@@ -40,7 +40,6 @@ proof fn scaling_keeps_boundary(start: Quadruple, p: Quadruple, m: Int, q: Quadr
     if route.leads(start, p) { is_same_boundary(start, q) }
   } by {
     scaled = Route { ..route, scale: route.scale * m, other_scale: route.other_scale * n }
-    prove after_moves(start, route.moves).times(scaled.scale) == p.times(m).times(route.other_scale)
     shows_same_boundary(start, q, scaled)
   }
 }
@@ -101,6 +100,7 @@ proof fn exchanging_keeps_boundary(start: Quadruple, q: Quadruple, axis: Axis) {
   require is_same_boundary(start, q)
   claim is_same_boundary(start, exchanged(q, axis))
 
+  // Two turns, a change of sign, and then the doubled length is taken off.
   once = after_move(q, :turn_a(axis))
   moving_keeps_boundary(start, q, :turn_a(axis))
   moving_keeps_boundary(start, once, :turn_b(axis))
@@ -117,6 +117,7 @@ proof fn negating_keeps_boundary(start: Quadruple, q: Quadruple, axis: Axis) {
   require is_same_boundary(start, q)
   claim is_same_boundary(start, negated(q, axis))
 
+  // Bring the part to w, negate it there, and put it back.
   exchanging_keeps_boundary(start, q, axis)
   negating_w_keeps_boundary(start, exchanged(q, axis))
   exchanging_keeps_boundary(start, with_w_negated(exchanged(q, axis)), axis)
@@ -131,6 +132,7 @@ proof fn swapping_keeps_boundary(start: Quadruple, q: Quadruple, one: Axis, othe
   require is_same_boundary(start, q)
   claim is_same_boundary(start, swapped(q, one, other))
 
+  // Three exchanges with w make the swap.
   exchanging_keeps_boundary(start, q, one)
   exchanging_keeps_boundary(start, exchanged(q, one), other)
   exchanging_keeps_boundary(start, exchanged(exchanged(q, one), other), one)
@@ -169,6 +171,7 @@ proof fn flipping_keeps_boundary(start: Quadruple, q: Quadruple) {
   require is_same_boundary(start, q)
   claim is_same_boundary(start, flipped(q))
 
+  // A flip is a quarter turn about x, after two changes of sign.
   negating_keeps_boundary(start, q, :x)
   negating_keeps_boundary(start, negated(q, :x), :z)
   moving_keeps_boundary(start, negated(negated(q, :x), :z), :turn_a(:x))

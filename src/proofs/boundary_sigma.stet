@@ -24,7 +24,6 @@ proof fn move_adds_only_twos(q: Quadruple, move: Move) {
   shows_divides(factor, 2 * q.y, back.y)
   shows_divides(factor, 2 * q.z, back.z)
   divides_multiples_of_parts(q, factor, 2)
-  divisor_is_no_larger(factor, 2)
 }
 
 proof fn move_keeps_sigma_in_lowest_terms(q: Quadruple, move: Move) {
@@ -33,9 +32,8 @@ proof fn move_keeps_sigma_in_lowest_terms(q: Quadruple, move: Move) {
 
   moved = after_move(q, move)
   sigma_in_lowest_terms(q)
-  prove moved.norm() == q.norm() or moved.norm() == 2 * q.norm() by { cases move }
+  prove moved.norm() == q.norm() or moved.norm() == 2 * q.norm()
   divided_by_gcd(moved)
-  reducing_keeps_sigma(moved)
   sigma_in_lowest_terms(moved.reduced())
   move_adds_only_twos(q, move)
   prove moved == moved.reduced() or moved == moved.reduced().times(2)
@@ -61,6 +59,7 @@ pub proof fn boundary_has_one_sigma(one: Quadruple, other: Quadruple) {
   require one.norm() > 0, other.norm() > 0, is_same_boundary(one, other)
   claim one.sigma() == other.sigma()
 
+  // Neither the moves nor the scales at the two ends change Σ.
   prove every route: Route {
     if route.leads(one, other) { one.sigma() == other.sigma() }
   } by {

@@ -53,7 +53,6 @@ proof fn reversing_loses_no_site(start: Cell, end: Cell) {
     z = steps.z * relative_sign(start.c, end.c)
     prove end.a.value().times(x) == start.a.value().times(steps.x)
     prove end.b.value().times(y) == start.b.value().times(steps.y)
-    prove end.c.value().times(z) == start.c.value().times(steps.z)
     reaches_by(end, start.site_at(steps), Triple { x, y, z })
   }
 }
@@ -127,7 +126,6 @@ proof fn stretching_restricts(start: Cell, end: Cell, rule: Congruence, factor: 
   size = rule.weights.value().dot(start.a.value())
   prove period > 0
   prove every steps: Triple { rule.holds(start.site_at(steps)) == (steps.x % period == 0) } by {
-    prove rule.weights.value().dot(start.site_at(steps)) == steps.x * size
     repeats_with_period(steps.x, size, rule.modulus.value(), factor, period)
   }
 
@@ -135,14 +133,12 @@ proof fn stretching_restricts(start: Cell, end: Cell, rule: Congruence, factor: 
     start.reaches(end.site_at(steps)) and rule.holds(end.site_at(steps))
   } by {
     stretching_scales_steps(start, end, period, steps)
-    reaches_by(start, end.site_at(steps), Triple { ..steps, x: steps.x * period })
     leaves_no_remainder(steps.x * period, steps.x, period)
   }
 
   prove every steps: Triple {
     if rule.holds(start.site_at(steps)) { end.reaches(start.site_at(steps)) }
   } by {
-    prove steps.x == steps.x / period * period
     stretching_scales_steps(start, end, period, Triple { ..steps, x: steps.x / period })
     reaches_by(end, start.site_at(steps), Triple { ..steps, x: steps.x / period })
   }

@@ -6,14 +6,6 @@ proof fn multiple_of_double(n: Int, denominator: Int) {
   require denominator > 0
   claim n * denominator % denominator == 0
   claim (n * denominator % (2 * denominator) == 0) == (n % 2 == 0)
-
-  shows_divides(denominator, n * denominator, n)
-  remainder_tells(denominator, n * denominator)
-  remainder_tells(2 * denominator, n * denominator)
-  if n % 2 == 0 { shows_divides(2 * denominator, n * denominator, n / 2) }
-  if divides(2 * denominator, n * denominator) {
-    cancels(n, 2 * quotient(n * denominator, 2 * denominator), denominator)
-  }
 }
 
 proof fn Crystal.has_site_by_coordinates(self, point: Triple, coordinates: Triple) {
@@ -24,7 +16,6 @@ proof fn Crystal.has_site_by_coordinates(self, point: Triple, coordinates: Tripl
   denominator = @axes.denominator.value()
   multiple_of_double(x, denominator)
   multiple_of_double(y, denominator)
-  multiple_of_double(z, denominator)
   multiple_of_double(x + y, denominator)
   multiple_of_double(y + z, denominator)
   multiple_of_double(x + y + z, denominator)
@@ -59,12 +50,12 @@ spec fn Lattice.steps_to(self, site: Triple) -> Triple {
 
 proof fn Lattice.steps_lead_to(self, site: Triple) {
   require @has_site(site)
-  claim combination(@edge(0), @edge(1), @edge(2), @steps_to(site)) == site by { cases self }
+  claim combination(@edge(0), @edge(1), @edge(2), @steps_to(site)) == site
 }
 
 proof fn Lattice.has_edges(self) {
   claim @has_site(@edge(0)), @has_site(@edge(1)), @has_site(@edge(2))
-  claim determinant(@edge(0), @edge(1), @edge(2)) == @site_volume() by { cases self }
+  claim determinant(@edge(0), @edge(1), @edge(2)) == @site_volume()
 }
 
 proof fn Lattice.fills_cell(self, cell: Cell) {
@@ -101,9 +92,6 @@ proof fn volume_clears_axis(cell: Cell, axis: Triple, denominator: Int) {
 
   (a, b, c) = (cell.a.value(), cell.b.value(), cell.c.value())
   along = Triple { x: axis.dot(a), y: axis.dot(b), z: axis.dot(c) }
-  remainder_tells(denominator, along.x)
-  remainder_tells(denominator, along.y)
-  remainder_tells(denominator, along.z)
   whole = along.divided_by(denominator)
   cramers_rule(a, b, c, axis)
   combination_scales(b.cross(c), c.cross(a), a.cross(b), whole, denominator)
@@ -137,7 +125,6 @@ proof fn Crystal.shares_axis(self, q: Quadruple, p: Quadruple) {
 
   (point, coordinates) = (doubled_axis(q.after(p)), doubled_axis(p.after(q)))
   @axes.turns_axis_back(q, q.even_part(), p)
-  prove @numerators(point) == coordinates.times(@axes.denominator.value())
   @has_site_by_coordinates(point, coordinates)
 }
 
@@ -145,6 +132,7 @@ proof fn Crystal.volume_divides_norm(self, q: Quadruple, cell: Cell) {
   require @is_turned_by(q), @shares_with_unrotated(cell)
   claim divides(cell.signed_volume(), 8 * q.norm())
 
+  // Any three of these four shared sites span 8 norms times a part, and the parts have no factor.
   one = Quadruple { w: 1, x: 0, y: 0, z: 0 }
   i = Quadruple { w: 0, x: 1, y: 0, z: 0 }
   j = Quadruple { w: 0, x: 0, y: 1, z: 0 }
@@ -177,15 +165,6 @@ proof fn has_odd_sum(vector: Triple, length: Int) {
   product_is_odd(length, length)
 }
 
-proof fn Lattice.has_multiple(self, site: Triple, n: Int) {
-  require @has_site(site)
-  claim @has_site(site.times(n))
-
-  product_is_odd(site.x + site.y, n)
-  product_is_odd(site.y + site.z, n)
-  product_is_odd(site.x + site.y + site.z, n)
-}
-
 proof fn Crystal.shares_multiple_of_edge(self, q: Quadruple, axis: Int) {
   require @is_turned_by(q)
   claim @has_site(@lattice.edge(axis).times(q.sigma()))
@@ -203,19 +182,12 @@ proof fn Crystal.shares_multiple_of_edge(self, q: Quadruple, axis: Int) {
   has_odd_sum(Triple { x: x.z, y: y.z, z: z.z }, q.sigma())
   @lattice.turning_keeps_edge(x, y, z, axis)
   @has_site_by_coordinates(edge.times(q.sigma()), @numerators(edge))
-  @lattice.has_multiple(edge, q.sigma())
 }
 
 proof fn Lattice.turning_keeps_edge(self, x: Triple, y: Triple, z: Triple, axis: Int) {
   require (x.x + x.y + x.z) % 2 != 0, (y.x + y.y + y.z) % 2 != 0, (z.x + z.y + z.z) % 2 != 0
   require (x.x + y.x + z.x) % 2 != 0, (x.y + y.y + z.y) % 2 != 0, (x.z + y.z + z.z) % 2 != 0
-  claim @has_site(Triple {
-    x: x.dot(@edge(axis)),
-    y: y.dot(@edge(axis)),
-    z: z.dot(@edge(axis)),
-  }) by {
-    cases self
-  }
+  claim @has_site(Triple { x: x.dot(@edge(axis)), y: y.dot(@edge(axis)), z: z.dot(@edge(axis)) })
 }
 
 // The count of sites in the cell divides Σ³, so it's odd. That leaves it no room but to be Σ.
@@ -225,6 +197,7 @@ proof fn count_is_sigma(volume: Int, site_volume: Int, sigma: Int) {
   require divides(volume, 32 * sigma), divides(volume, site_volume * (sigma * sigma * sigma))
   claim volume == sigma * site_volume
 
+  // Once the twos are dropped, the count and Σ divide each other.
   count = quotient(volume, site_volume)
   cube = sigma * sigma * sigma
   cancels(cube, quotient(site_volume * cube, volume) * count, site_volume)

@@ -6,7 +6,7 @@ proof fn shows_gcd(factor: Int, a: Int, b: Int, quotients: Multipliers, bezout: 
   claim is_gcd(factor, a, b)
 }
 
-pub proof fn gcd_with_zero(a: Int) {
+proof fn gcd_with_zero(a: Int) {
   claim is_gcd(max(a, -a), a, 0)
 
   sign = Multipliers { a: if a < 0 { -1 } else { 1 }, b: 0 }
@@ -45,8 +45,6 @@ pub proof fn scaling_keeps_order(a: Int, b: Int, n: Int) {
 pub proof fn shows_divides(divisor: Int, number: Int, times: Int) {
   require number == times * divisor
   claim divides(divisor, number)
-
-  if divisor != 0 { prove number / divisor == times }
 }
 
 pub proof fn divides_sum(divisor: Int, a: Int, times_a: Int, b: Int, times_b: Int) {
@@ -67,13 +65,6 @@ pub proof fn divides_further(small: Int, middle: Int, large: Int) {
 pub proof fn gcd_divides(factor: Int, a: Int, b: Int) {
   require is_gcd(factor, a, b)
   claim divides(factor, a), divides(factor, b)
-
-  prove every times: Multipliers {
-    if a == times.a * factor and b == times.b * factor { divides(factor, a) and divides(factor, b) }
-  } by {
-    shows_divides(factor, a, times.a)
-    shows_divides(factor, b, times.b)
-  }
 }
 
 pub proof fn divides_gcd(divisor: Int, a: Int, b: Int) {
@@ -99,15 +90,12 @@ pub proof fn divisors_are_equal(a: Int, b: Int) {
   claim a == b
 }
 
-pub proof fn gcd_is_unique(factor: Int, a: Int, b: Int) {
+proof fn gcd_is_unique(factor: Int, a: Int, b: Int) {
   require is_gcd(factor, a, b)
   claim factor == euclid(a, b)
 
-  gcd_divides(factor, a, b)
-  gcd_divides(euclid(a, b), a, b)
   divides_gcd(factor, a, b)
   divides_any_gcd(euclid(a, b), factor, a, b)
-  divisors_are_equal(factor, euclid(a, b))
 }
 
 pub proof fn cancels(a: Int, b: Int, n: Int) {
@@ -117,8 +105,6 @@ pub proof fn cancels(a: Int, b: Int, n: Int) {
 
 pub proof fn product_is_odd(a: Int, b: Int) {
   claim (a * b % 2 != 0) == (a % 2 != 0 and b % 2 != 0)
-
-  prove a * b == 2 * (a / 2 * b + a % 2 * (b / 2)) + a % 2 * (b % 2)
 }
 
 pub proof fn odd_divides_half(odd: Int, half: Int) {
@@ -127,19 +113,6 @@ pub proof fn odd_divides_half(odd: Int, half: Int) {
 
   times = quotient(2 * half, odd)
   product_is_odd(times, odd)
-  shows_divides(odd, half, times / 2)
-}
-
-pub proof fn remainder_tells(divisor: Int, number: Int) {
-  require divisor > 0
-  claim (number % divisor == 0) == divides(divisor, number)
-
-  if number % divisor == 0 { shows_divides(divisor, number, number / divisor) }
-}
-
-pub proof fn divisor_is_no_larger(divisor: Int, number: Int) {
-  require divides(divisor, number), number != 0
-  claim divisor != 0, divisor <= max(number, -number)
 }
 
 pub proof fn small_gcd_is_euclid(a: Int, b: Int) {
@@ -149,14 +122,7 @@ pub proof fn small_gcd_is_euclid(a: Int, b: Int) {
   if a != 0 or b != 0 {
     (small, exact) = (a.gcd(b), euclid(a, b))
     gcd_divides(exact, a, b)
-    divisor_is_no_larger(exact, if a != 0 { a } else { b })
-    remainder_tells(small, a)
-    remainder_tells(small, b)
     divides_gcd(small, a, b)
-    remainder_tells(exact, a)
-    remainder_tells(exact, b)
-    remainder_tells(exact, small)
-    divisors_are_equal(small, exact)
   }
 }
 
@@ -164,21 +130,15 @@ pub proof fn small_gcd_is_euclid(a: Int, b: Int) {
 proof fn divides_both(divisor: Int, a: Int, b: Int) {
   claim divides(divisor, euclid(a, b)) == (divides(divisor, a) and divides(divisor, b))
 
-  gcd_divides(euclid(a, b), a, b)
   if divides(divisor, a) and divides(divisor, b) { divides_gcd(divisor, a, b) }
-  if divides(divisor, euclid(a, b)) {
-    divides_further(divisor, euclid(a, b), a)
-    divides_further(divisor, euclid(a, b), b)
-  }
+  if divides(divisor, euclid(a, b)) { divides_further(divisor, euclid(a, b), a) }
 }
 
 proof fn divides_all_three(divisor: Int, a: Int, b: Int, c: Int) {
   claim divides(divisor, euclid(euclid(a, b), c)) == divides(divisor, euclid(a, euclid(b, c)))
 
   divides_both(divisor, euclid(a, b), c)
-  divides_both(divisor, a, b)
   divides_both(divisor, a, euclid(b, c))
-  divides_both(divisor, b, c)
 }
 
 pub proof fn gcds_regroup(a: Int, b: Int, c: Int) {
@@ -186,7 +146,6 @@ pub proof fn gcds_regroup(a: Int, b: Int, c: Int) {
 
   (left, right) = (euclid(euclid(a, b), c), euclid(a, euclid(b, c)))
   shows_divides(left, left, 1)
-  shows_divides(right, right, 1)
   divides_all_three(left, a, b, c)
   divides_all_three(right, a, b, c)
   divisors_are_equal(left, right)

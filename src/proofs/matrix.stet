@@ -15,8 +15,6 @@ proof fn cleared_column(column: Triple, denominator: Int, canceled: Int, n: Int,
   claim divides(denominator * canceled, n * column.times(canceled).dot(other))
 
   whole = column.times(n).divided_by(denominator)
-  prove n * column.times(canceled).dot(other) == column.times(n).dot(other) * canceled
-  prove column.times(n) == whole.times(denominator)
   shows_divides(denominator * canceled, n * column.times(canceled).dot(other), whole.dot(other))
 }
 
@@ -47,7 +45,6 @@ pub proof fn Matrix.is_cleared_by_sigma_alone(self, q: Quadruple, canceled: Int,
   shows_divides(q.sigma(), q.norm(), q.even_part())
   divides_further(q.sigma(), q.norm(), 4 * n)
   odd_divides_half(q.sigma(), 2 * n)
-  odd_divides_half(q.sigma(), n)
 }
 
 proof fn divides_total(divisor: Int, n: Int, times: Int, x: Int, y: Int, z: Int) {
@@ -103,6 +100,7 @@ proof fn even_part_is_common(q: Quadruple, n: Int) {
   require q.is_in_lowest_terms()
   claim divides(q.even_part() * (n * n), factor_of_entries(q.times(n)))
 
+  // It divides each column's factor, and so their gcd.
   even_part_cancels(q)
   image_scales(q, n)
   image(q, 1, 0, 0).factor_scales(q.even_part(), n * n)
@@ -131,6 +129,7 @@ proof fn Matrix.has_sigma_below(self, q: Quadruple, n: Int) {
   require @is_rotation_by(q.times(n), factor_of_entries(q.times(n)))
   claim @denominator.value() == q.sigma(), @is_rotation_by(q, q.even_part())
 
+  // The denominator divides Σ, since at least the even part was canceled.
   sigma_in_lowest_terms(q)
   even_part_is_common(q, n)
   denominator = @denominator.value()
@@ -140,6 +139,7 @@ proof fn Matrix.has_sigma_below(self, q: Quadruple, n: Int) {
   cancels(denominator * more, q.sigma(), q.even_part())
   shows_divides(denominator, q.sigma(), more)
 
+  // Σ divides the denominator, since that clears the fractions.
   @x.value().scales_to_multiple(denominator)
   @y.value().scales_to_multiple(denominator)
   @z.value().scales_to_multiple(denominator)
@@ -168,8 +168,6 @@ pub proof fn Matrix.turns_axis_back(self, q: Quadruple, canceled: Int, p: Quadru
 proof fn dot_cancels(column: Triple, other: Triple, n: Int, denominator: Int, canceled: Int) {
   require canceled != 0, column.times(canceled).dot(other) == n * (denominator * canceled)
   claim column.dot(other) == n * denominator
-
-  cancels(column.dot(other), n * denominator, canceled)
 }
 
 spec fn has_length(vector: Triple, length: Int) -> Bool { vector.dot(vector) == length * length }
@@ -203,6 +201,7 @@ pub proof fn Matrix.has_unit_lengths(self, q: Quadruple, canceled: Int) {
   require @is_rotation_by(q, canceled), canceled != 0
   claim rows_and_columns_have_length(@x.value(), @y.value(), @z.value(), @denominator.value())
 
+  // It's true of the three columns and the three rows before the factor is canceled.
   (x, y, z, length) = (@x.value(), @y.value(), @z.value(), @denominator.value())
   images_have_one_length(q)
   length_cancels(x, length, canceled)

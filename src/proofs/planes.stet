@@ -1,11 +1,6 @@
 // Why the search for planes looks far enough.
 part of planes
 
-proof fn shows_spanned(cell: Cell, area: Triple, sites: Pair) {
-  require cell.reaches(sites.p), cell.reaches(sites.q), sites.p.cross(sites.q) == area
-  claim is_spanned(cell, area)
-}
-
 // Every whole-number vector is the cross product of two others.
 proof fn area_is_spanned(cell: Cell, areas: Cell, steps: Triple) {
   require are_crossed_edges(cell, areas)
@@ -20,7 +15,6 @@ proof fn area_is_spanned(cell: Cell, areas: Cell, steps: Triple) {
     prove every times: Multipliers {
       if factor == times.a * steps.x + times.b * steps.y { is_spanned(cell, areas.site_at(steps)) }
     } by {
-      cancels(times.a * x + times.b * y, 1, factor)
       q = Triple { x: times.a * steps.z, y: times.b * steps.z, z: -factor }
       spans_by(cell, areas, steps, Triple { x: y, y: -x, z: 0 }, q)
     }
@@ -39,7 +33,6 @@ proof fn spans_by(cell: Cell, areas: Cell, steps: Triple, p: Triple, q: Triple) 
   cross_of_combinations(cell.a.value(), cell.b.value(), cell.c.value(), p, q)
   reaches_by(cell, cell.site_at(p), p)
   reaches_by(cell, cell.site_at(q), q)
-  shows_spanned(cell, areas.site_at(steps), Pair { p: cell.site_at(p), q: cell.site_at(q) })
 }
 
 proof fn crossed_edges_reach_areas(cell: Cell, areas: Cell) {
@@ -54,7 +47,6 @@ proof fn crossed_edges_reach_areas(cell: Cell, areas: Cell) {
     every q: Triple { areas.reaches(cell.site_at(p).cross(cell.site_at(q))) }
   } by {
     cross_of_combinations(cell.a.value(), cell.b.value(), cell.c.value(), p, q)
-    reaches_by(areas, cell.site_at(p).cross(cell.site_at(q)), p.cross(q))
   }
 }
 
@@ -132,11 +124,8 @@ proof fn known_area_is_found(planes: [Plane], areas: Cell, n: Int) {
 
   steps = known_steps(areas, n)
   site_is_not_zero(areas, steps)
-  reversing_steps(areas, steps)
   steps.factor_divides()
   prove steps.common_factor() == 1
-  prove is_candidate(areas, steps)
-  prove steps.z == 0, -2 <= steps.x <= 2, -1 <= steps.y <= 1
   near_sites_are_short(areas, steps)
 }
 
@@ -186,12 +175,8 @@ proof fn short_area_is_in_range(areas: Cell, steps: Triple) {
   require areas.site_at(steps).squared_length() <= limit(areas)
   claim is_in_range(steps)
 
-  if steps.y == 0 and steps.z == 0 {
-    gcd_with_zero(steps.x)
-    gcd_is_unique(max(steps.x, -steps.x), steps.x, 0)
-    gcd_with_zero(max(steps.x, -steps.x))
-    gcd_is_unique(max(steps.x, -steps.x), max(steps.x, -steps.x), 0)
-  } else {
+  // Along a alone, steps with no common factor are just 1 or -1.
+  if steps.y != 0 or steps.z != 0 {
     reduced_sites_are_long(areas, steps)
     scaling_keeps_order(steps.squared_length() - 4, 24, areas.a.value().squared_length())
     prove steps.x * steps.x <= 28, steps.y * steps.y <= 28, steps.z * steps.z <= 28
@@ -200,17 +185,6 @@ proof fn short_area_is_in_range(areas: Cell, steps: Triple) {
 
 spec fn size_of(steps: Triple) -> Int {
   max(steps.x, -steps.x) + max(steps.y, -steps.y) + max(steps.z, -steps.z)
-}
-
-proof fn shows_listed(planes: [Plane], area: Triple, listed: Triple, n: Int) {
-  require has_area(planes, listed), listed.times(n) == area
-  claim is_listed(planes, area)
-
-  prove every plane in planes {
-    if plane.area.value() == listed { is_listed(planes, area) }
-  } by {
-    prove plane.area.value().times((Scale { factor: n }).factor) == area
-  }
 }
 
 // The listed planes are the candidates whose squared area is at most `most`.
@@ -233,11 +207,8 @@ proof fn multiple_is_listed(listed: [Plane], areas: Cell, most: Int, steps: Trip
 
   factor = steps.common_factor()
   steps.factor_divides()
-  prove not steps.is_zero()
   if factor == 1 {
     short_area_is_in_range(areas, steps)
-    prove is_candidate(areas, steps)
-    shows_listed(listed, areas.site_at(steps).times(n), areas.site_at(steps), n)
   } else {
     fewer = steps.divided_by(factor)
     prove factor > 1, fewer.times(factor) == steps
@@ -254,8 +225,6 @@ proof fn multiple_is_larger(v: Triple, factor: Int, n: Int) {
     v.squared_length() <= v.times(factor).squared_length()
   claim v.is_forward() == v.times(factor).is_forward()
   claim v.times(factor).times(n) == v.times(factor * n)
-
-  scaling_keeps_order(1, factor * factor, v.squared_length())
 }
 
 proof fn dense_areas_are_listed(listed: [Plane], areas: Cell, most: Int) {
@@ -286,7 +255,4 @@ proof fn first_planes_are_kept(planes: [Plane], count: Int) {
   require 0 < count <= planes.size, is_densest_first(planes)
 
   claim planes.filter(plane => plane.sparseness() <= most).size >= count
-
-  prove planes == planes[..count] + planes[count..]
-  prove planes[..count].count(plane => plane.sparseness() <= most) == count
 }

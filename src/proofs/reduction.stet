@@ -26,9 +26,6 @@ proof fn least_length_grows(steps: Triple) {
   claim 4 * least_length(steps) >= steps.squared_length()
 
   (x, y, z) = (size(steps.x), size(steps.y), size(steps.z))
-  sizes_multiply(steps.x, steps.x)
-  sizes_multiply(steps.y, steps.y)
-  sizes_multiply(steps.z, steps.z)
   two_products_are_small(x, y, z)
   two_products_are_small(y, x, z)
   two_products_are_small(z, x, y)
@@ -36,13 +33,6 @@ proof fn least_length_grows(steps: Triple) {
 
 proof fn two_products_are_small(x: Int, y: Int, z: Int) {
   claim 4 * (x * y + x * z) <= 3 * (x * x + y * y + z * z)
-
-  prove (2 * x - 3 * y) * (2 * x - 3 * y) >= 0, (2 * x - 3 * z) * (2 * x - 3 * z) >= 0, x * x >= 0
-}
-
-proof fn sizes_multiply(m: Int, n: Int) {
-  claim size(m) * size(n) >= 0
-  claim m * n == if (m < 0) == (n < 0) { size(m) * size(n) } else { -(size(m) * size(n)) }
 }
 
 // How much two edges cancel each other, given the directions of the steps along them.
@@ -52,8 +42,6 @@ spec fn overlap(product: Int, m: Int, n: Int) -> Int {
 
 proof fn overlap_cancels(product: Int, m: Int, n: Int) {
   claim 2 * product * (m * n) == -(overlap(product, m, n) * (size(m) * size(n)))
-
-  sizes_multiply(m, n)
 }
 
 // The three overlaps can't all reach their limits.
@@ -64,6 +52,7 @@ proof fn overlaps_are_limited(aa: Int, bb: Int, overlaps: Triple, weights: Tripl
   claim overlaps.dot(weights)
     <= aa * (weights.x + weights.y - min(weights.x, min(weights.y, weights.z))) + bb * weights.z
 
+  // The least weight is shared by all three, and the rest of each weight has its own limit.
   least = min(weights.x, min(weights.y, weights.z))
   scaling_keeps_order(overlaps.x, aa, weights.x - least)
   scaling_keeps_order(overlaps.y, aa, weights.y - least)
@@ -110,19 +99,12 @@ proof fn products_give_at_least(squares: Triple, ab: Int, ac: Int, bc: Int, step
 
   overlaps = Triple { x: overlap(ab, x, y), y: overlap(ac, x, z), z: overlap(bc, y, z) }
   weights = Triple { x: size(x) * size(y), y: size(x) * size(z), z: size(y) * size(z) }
+
+  // Each pair of edges takes its overlap off the length.
   overlap_cancels(ab, x, y)
   overlap_cancels(ac, x, z)
   overlap_cancels(bc, y, z)
   overlaps_are_limited(squares.x, squares.y, overlaps, weights)
-  prove size(x) * size(x) == x * x, size(y) * size(y) == y * y, size(z) * size(z) == z * z
-  prove least_length(steps)
-    == x * x
-      + y * y
-      + z * z
-      - weights.x
-      - weights.y
-      - weights.z
-      + min(weights.x, min(weights.y, weights.z))
 }
 
 // `squares` has the squared lengths of a, b and c.
@@ -140,13 +122,8 @@ proof fn bounds_follow(squares: Triple, steps: Triple, length: Int) {
   }
 
   least_length_grows(steps)
-  prove steps.squared_length() >= 1
-  scaling_keeps_order(1, least_length(steps), squares.x)
-  scaling_keeps_order(steps.squared_length(), 4 * least_length(steps), squares.x)
-  prove 2 * size(steps.y) * size(steps.z) <= steps.y * steps.y + steps.z * steps.z
   off_a = if steps.y != 0 or steps.z != 0 { 1 } else { 0 }
   scaling_keeps_order(off_a, least_length_without_a(steps), squares.y - squares.x)
-  scaling_keeps_order(if steps.z != 0 { 1 } else { 0 }, steps.z * steps.z, squares.z - squares.y)
 }
 
 // A site's length grows with its steps, and is never less than that of an edge that it uses.

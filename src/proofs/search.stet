@@ -40,7 +40,6 @@ proof fn longer_has_higher_sigma(sigma: Int, length: Int) {
     }
   } by {
     sigma_in_lowest_terms(quadruple(rival))
-    prove (further - 1) * (further - 1) >= length * length
   }
 }
 
@@ -74,7 +73,7 @@ proof fn ends_bound_product(slope: F64, inner: F64, radius: F64, outer: F64, n: 
 
 proof fn ceiling_stops_at_whole(x: F64, n: Int) {
   require is_small(n), x < F64(n)
-  claim if x.ceil().to_int() is some(low) { low <= n } by { cases x >= -1e12 }
+  claim if x.ceil().to_int() is some(low) { low <= n }
 }
 
 proof fn floor_stops_at_whole(x: F64, n: Int) {

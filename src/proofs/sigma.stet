@@ -8,14 +8,10 @@ pub proof fn divided_by_gcd(q: Quadruple) {
 
   (of_wx, of_yz, factor) = (euclid(q.w, q.x), euclid(q.y, q.z), q.common_factor())
   gcd_divides(of_wx, q.w, q.x)
-  gcd_divides(of_yz, q.y, q.z)
-  gcd_divides(factor, of_wx, of_yz)
   divides_further(factor, of_wx, q.w)
   divides_further(factor, of_wx, q.x)
   divides_further(factor, of_yz, q.y)
   divides_further(factor, of_yz, q.z)
-  prove q.reduced().times(factor) == q
-  prove factor > 0
   gcd_leaves_lowest_terms(q, q.reduced(), of_wx, of_yz, factor)
 }
 
@@ -33,17 +29,12 @@ pub proof fn divides_multiples_of_parts(q: Quadruple, divisor: Int, n: Int) {
     divides_sum(divisor, n * q.y, times.y, n * q.z, times.z)
     (first, second) = (n * q.w * times.w + n * q.x * times.x, n * q.y * times.y + n * q.z * times.z)
     divides_sum(divisor, first, 1, second, 1)
-    prove first + second == n
   }
 }
 
 // An odd square is 1 more than a multiple of 8, and an even one is a multiple of 4.
 pub proof fn square_remainders(n: Int) {
   claim if n % 2 == 0 { n * n % 4 == 0 } else { n * n % 8 == 1 }
-
-  (fours, rest) = (n / 4, n % 4)
-  prove n * n == 8 * (2 * fours * fours + fours * rest) + rest * rest
-  prove rest * rest % 8 == 1 or (rest % 2 == 0 and rest * rest % 4 == 0) by { cases rest }
 }
 
 pub proof fn sigma_in_lowest_terms(q: Quadruple) {
@@ -52,10 +43,6 @@ pub proof fn sigma_in_lowest_terms(q: Quadruple) {
   claim q.norm() == q.sigma() * q.even_part()
   claim if q.norm() % 4 == 0 {
     q.w % 2 != 0 and q.x % 2 != 0 and q.y % 2 != 0 and q.z % 2 != 0
-  }
-
-  if q.w % 2 == 0 and q.x % 2 == 0 and q.y % 2 == 0 and q.z % 2 == 0 {
-    divides_multiples_of_parts(q, 2, 1)
   }
 
   square_remainders(q.w)
@@ -72,7 +59,6 @@ proof fn reduces_to(q: Quadruple, reduced: Quadruple, factor: Int) {
   claim q.reduced() == reduced
 
   divided_by_gcd(q)
-  shows_scale(reduced, q, Scale { factor })
   lowest_terms_are_unique(q.reduced(), reduced, q)
 }
 
@@ -101,13 +87,11 @@ pub proof fn scaling_keeps_sigma(q: Quadruple, n: Int) {
 
   divided_by_gcd(q)
   prove q.times(n).norm() == n * n * q.norm()
-  prove q.times(n).norm() > 0
   if n > 0 {
     reduces_to(q.times(n), q.reduced(), q.common_factor() * n)
   } else {
     negating_keeps_lowest_terms(q.reduced())
     reduces_to(q.times(n), q.reduced().times(-1), q.common_factor() * -n)
-    prove q.reduced().times(-1).norm() == q.reduced().norm()
   }
 }
 

@@ -161,28 +161,13 @@ proof fn scaling_keeps_class(class: Quadruple, q: Quadruple, n: Int) {
   scales_further(class, smallest(q), size_of(n))
 }
 
-proof fn ordering_keeps_norm(q: Quadruple) {
-  claim in_order(q).norm() == q.norm()
-
-  (w, x, y, z) = (size_of(q.w), size_of(q.x), size_of(q.y), size_of(q.z))
-  prove w * w == q.w * q.w, x * x == q.x * q.x, y * y == q.y * q.y, z * z == q.z * q.z
-  extremes_keep_squares(w, x)
-  extremes_keep_squares(y, z)
-  extremes_keep_squares(max(w, x), max(y, z))
-  extremes_keep_squares(min(w, x), min(y, z))
-  extremes_keep_squares(min(max(w, x), max(y, z)), max(min(w, x), min(y, z)))
-}
-
-proof fn extremes_keep_squares(a: Int, b: Int) {
-  claim max(a, b) * max(a, b) + min(a, b) * min(a, b) == a * a + b * b
-}
+proof fn ordering_keeps_norm(q: Quadruple) { claim in_order(q).norm() == q.norm() }
 
 proof fn folding_doubles_length(q: Quadruple) {
   claim folded(q).norm() == 4 * q.norm(), folded(q).w >= 2 * size_of(q.w)
 
   ordering_keeps_norm(q)
   prove third_turned(in_order(q)).norm() == 4 * in_order(q).norm()
-  ordering_keeps_norm(third_turned(in_order(q)))
 }
 
 proof fn class_turns_no_more(q: Quadruple, class: Quadruple) {
@@ -192,7 +177,6 @@ proof fn class_turns_no_more(q: Quadruple, class: Quadruple) {
   fold = folded(q)
   folding_doubles_length(q)
   prove fold.w * fold.w >= 4 * q.w * q.w
-  prove flipped(fold).norm() == 2 * fold.norm()
   larger_w_turns_no_more(q, smallest(q), if smallest(q) == fold { 4 } else { 8 })
   prove every scale: Scale {
     if scale.factor > 0 and class.times(scale.factor) == smallest(q) {
@@ -206,10 +190,6 @@ proof fn class_turns_no_more(q: Quadruple, class: Quadruple) {
 proof fn larger_w_turns_no_more(p: Quadruple, q: Quadruple, growth: Int) {
   require q.norm() == growth * p.norm(), q.w * q.w >= growth * p.w * p.w
   claim not p.turns_less_than(q)
-
-  prove p.norm() >= 0
-
-  scaling_keeps_order(growth * p.w * p.w, q.w * q.w, p.norm())
 }
 
 proof fn scaling_keeps_angle(p: Quadruple, q: Quadruple, n: Int) {

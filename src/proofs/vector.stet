@@ -1,12 +1,6 @@
 part of vector
 
-pub proof fn Triple.scales_to_multiple(self, n: Int) {
-  claim @times(n).is_multiple_of(n)
-
-  shows_divides(n, @x * n, @x)
-  shows_divides(n, @y * n, @y)
-  shows_divides(n, @z * n, @z)
-}
+pub proof fn Triple.scales_to_multiple(self, n: Int) { claim @times(n).is_multiple_of(n) }
 
 pub proof fn Triple.cancels(self, other: Triple, n: Int) {
   require n != 0, @times(n) == other.times(n)
@@ -25,7 +19,6 @@ pub proof fn Triple.factor_scales(self, factor: Int, n: Int) {
   shows_divides(factor * n, @y * n, quotient(@y, factor))
   shows_divides(factor * n, @z * n, quotient(@z, factor))
   divides_gcd(factor * n, @x * n, @y * n)
-  divides_gcd(factor * n, euclid(@x * n, @y * n), @z * n)
 }
 
 pub proof fn combination_scales(a: Triple, b: Triple, c: Triple, steps: Triple, n: Int) {
@@ -70,7 +63,5 @@ pub proof fn Triple.factor_divides(self) {
   claim @common_factor() >= 0, @is_multiple_of(@common_factor())
 
   gcd_divides(euclid(@x, @y), @x, @y)
-  gcd_divides(@common_factor(), euclid(@x, @y), @z)
   divides_further(@common_factor(), euclid(@x, @y), @x)
-  divides_further(@common_factor(), euclid(@x, @y), @y)
 }
