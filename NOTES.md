@@ -12,7 +12,7 @@
 1. The matrix is exactly the rotation that I entered. Nothing in it is rounded.
 2. Every vector of the shared cell has whole-number coordinates in both crystals.
 3. No shared site is missed: repeating the cell reaches them all, and they are 1 in Σ of the sites.
-4. Rotations that differ only by cube symmetries get the same classification.
+4. Rotations that differ only by cube symmetries get the same classification, and no others do.
 5. No plane that's left out is as densely shared as one that's listed.
 6. A measured boundary is matched only within its tolerance.
 7. Nothing within the tolerance shares more sites than the match does.

@@ -64,25 +64,40 @@ The exit code is 0 for a report, 2 for a wrong command line and 1 if the output 
 
 ## How far to trust it
 
-**Proved,** for whole numbers of any size, whenever the command gives an answer:
+**Proved,** whenever the command gives an answer. For `exact`, the numbers can be of any size.
 - The matrix is exactly the quaternion's rotation.
 - Every vector of the shared cell has whole-number coordinates in both crystals, and is a site of
-  both. Repeating the cell reaches every shared site.
-- Rotations that differ by quarter turns of either crystal about its cube axes, by swapping the
-  crystals or by scaling the quaternion get the same class quaternion. Quarter turns make up all 24
-  rotations of a cube, and the name and angle are worked out from that quaternion alone.
-- A match's deviation, as the program computes it, is at most the tolerance. Computing it, in floats
-  rounded to 0.000000001°, is only tested.
+  both. Repeating the cell reaches every shared site, and no cell that does has shorter edges.
+- One site in Σ is shared: in each lattice, the cell has Σ times the volume of one site. The shared
+  fraction, the number in the class's name, the matrix's denominator and the Σ that `near` chooses
+  by are all the textbook's Σ, which is the odd part of W² + X² + Y² + Z² in lowest terms.
+- Two rotations get the same class if they differ only by quarter turns of either crystal about its
+  cube axes, by swapping the crystals or by scaling the quaternion, and never otherwise. Quarter
+  turns make up all 24 rotations of a cube. The class's quaternion describes the boundary that you
+  entered, and no other description has a smaller angle.
+- No plane that's left out is as densely shared as one that's listed. The list has at least six
+  rows, densest first, and each row's area is spanned by two shared sites.
+- A match's deviation, as the program computes it, is at most the tolerance.
+- Of the rotations that are within the tolerance and in the cone that `near` searches, none has a
+  lower Σ than the match, and none with the same Σ has a smaller computed deviation.
+
+**Where the proofs stop.** They're about the numbers, and not the text that's printed for them. They
+don't show that the command ends. The prover can't follow an arc tangent here, so it isn't proved
+that a deviation is the true angle, or that the cone has every rotation within the tolerance.
 
 **Only tested:**
-- That no lower Σ is within the tolerance, against trying every short quaternion.
-- The fractions of shared sites, overall and in each plane, against counting them one by one.
-- That the class is the smallest turn, and different boundaries get different classes, against
-  trying every symmetry. Names are tested against 27 standard ones.
-- That the cell is the shortest, and the planes are the densest, against searches of nearby sites.
-- Miller indices, reading the command line and printing the report.
+- That the cone has every rotation within the tolerance, at the very edge of tolerances from
+  0.000001° to 180°. Over that range, whole searches are also compared with slower ones.
+- Deviations, which are floats rounded to 0.000000001°, and which class wins a dead heat.
+- The letters in names, for every class up to Σ1400, and against 27 standard names.
+- That no plane is listed twice, and that the list stops at the sixth and its ties.
+- Each plane's Miller indices and fractions, against counting sites and the textbook's areas.
+- Reading the command line, and printing the report with its angles, lengths and areas. Printed
+  reports are read back and checked against a separate model, in all three lattices and with parts
+  up to 1,000.
 
-**Checked at run time:** a division that should be exact stops the program if it isn't.
+**Checked at run time:** a division that should be exact stops the program if it isn't, and so does
+an overflow of the 64-bit numbers that `near` searches with.
 
 ## Speed
 
