@@ -64,6 +64,24 @@ test "a measured twin gets its deviation, and then the exact twin's report" with
   })
 }
 
+test "a twin that's just inside Brandon's tolerance of 15°/√3 is matched" with scenarios {
+  with_tool(() => {
+    limit = "8.660254037844386"
+    expect run_command("near --angle 68.6602540378 --axis 1 1 1 -t {limit} -l fcc").stdout
+      == "Deviation:     {limit}°, within the tolerance of {limit}°\n{twin_report}"
+  })
+}
+
+test "a twin that's just outside the tolerance isn't matched, however it's described"
+    with scenarios {
+  with_tool(() => {
+    for angle in ["61.0000000004", "61.0000000005", "181.0000000005"] {
+      expect run_command("near --angle {angle} --axis 1 1 1 -t 1").stdout.lines()[1]
+        == "Class:         Σ919v, 58.1099° about [1 1 1], quaternion 53 17 17 17"
+    }
+  })
+}
+
 test "a match is given in the axes that it was measured in" with scenarios {
   with_tool(() => {
     expect run_command("near --angle 179 --axis 1 -2 1 -t 1").stdout
