@@ -34,6 +34,15 @@ pub fn in_lowest_terms(point: Point) -> Point {
   [point[0] / factor, point[1] / factor, point[2] / factor]
 }
 
+// The angle from a measured quaternion of length 1. The shorter chord between the two quaternions
+// spans half of it.
+pub fn degrees_from(measured: [F64; 4], turn: Turn) -> F64 {
+  unit = turn.map(part => F64(part) / length(turn))
+  chords =
+    [1.0, -1.0].map(sign => [0, 1, 2, 3].sum(at => (unit[at] - sign * measured[at]).powi(2)).sqrt())
+  4.0 * (min(chords[0], chords[1]) / 2.0).asin().to_degrees()
+}
+
 // Grimmer's theorem: Σ is the odd part of the norm of the quaternion in lowest terms.
 pub fn sigma(turn: Turn) -> Int {
   var odd_part = norm(turn) / common_factor(turn).pow(2)

@@ -49,11 +49,7 @@ pub fn expect_report_near(lattice: Lattice, measured: [F64; 4], tolerance: F64, 
   [w, x, y, z] = parts.split(' ').map(word => whole(word)) else panic("not a quaternion")
   expect_report_of(lattice, [w, x, y, z], rest)
 
-  // The shorter chord between the two quaternions spans half of the deviation.
-  unit = [w, x, y, z].map(part => F64(part) / model.length([w, x, y, z]))
-  chords =
-    [1.0, -1.0].map(sign => [0, 1, 2, 3].sum(at => (unit[at] - sign * measured[at]).powi(2)).sqrt())
-  deviation = 4.0 * (min(chords[0], chords[1]) / 2.0).asin().to_degrees()
+  deviation = model.degrees_from(measured, [w, x, y, z])
   expect rounds_to(deviation, printed, 9) and deviation <= tolerance
 }
 

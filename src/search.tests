@@ -167,6 +167,37 @@ test "a match at the very edge of the tolerance is found" (seed: u32, at: u8, is
   }
 }
 
+// A measurement that's this many degrees from the turn, in a random direction.
+fn measure_away_from(edit rng: random.Rng, turn: Turn, degrees: F64) -> Measured {
+  // Multiplying by a quaternion with no w gives a perpendicular one.
+  var across = random_turn(edit rng, [1, 1000][rng.below(2)])
+  across[0] = 0
+  if across == [0; 4] { across[1] = 1 }
+  away = model.multiply(turn, across)
+  half = degrees.to_radians() / 2.0
+  var sum = [0.0; 4]
+  for at in 0..4 {
+    sum[at] = half.cos() * F64(turn[at]) / model.length(turn)
+      + half.sin() * F64(away[at]) / model.length(away)
+  }
+
+  Measured.from_quaternion(sum) catch _ { panic("its length is 1") }
+}
+
+// Rules 6 and 7, by true angles. Each gap is tried on both sides of a tolerance of many places.
+test "the true angle decides what's within a tolerance, however near the edge it is" (seed: u32) {
+  var rng = random.new(seed)
+  planted = random_turn(edit rng, 6)
+  tolerance = 0.001 * 10_000.0.pow(rng.float())
+  for gap in [-1e-9, -1e-10, -1e-11, 0.0, 2e-12, 1e-11, 1e-10, 1e-9] {
+    measured = measure_away_from(edit rng, planted, tolerance + gap)
+    found = simplest_match(measured, tolerance)
+    expect model.degrees_from(measured.parts, found.parts) <= tolerance + 1e-12
+    expect found.deviation <= tolerance
+    if gap <= 0.0 { expect found.sigma <= model.sigma(planted) }
+  }
+}
+
 data EdgeCase { parts: Turn, length: Int, measured: Measured, tolerance: Tolerance }
 
 // A quaternion, and a measurement that's as far from it as a tolerance allows. Of q and -q, it's
@@ -182,21 +213,8 @@ fn edge_case(seed: u32) -> EdgeCase {
   var rng = random.new(seed)
   parts = random_turn(edit rng, [1, 3, 100, 1_000_000][rng.below(4)])
   tolerance = (1e-6 * 1.8e8.pow(F64(rng.below(101)) / 100.0)).round_to(deviation_places)
-
-  // Multiplying by a quaternion with no w gives a perpendicular one.
-  var across = random_turn(edit rng, [1, 1000][rng.below(2)])
-  across[0] = 0
-  if across == [0; 4] { across[1] = 1 }
-  away = model.multiply(parts, across)
-  half = min(tolerance + 0.45e-9, 180.0).to_radians() / 2.0
-  var sum = [0.0; 4]
-  for at in 0..4 {
-    sum[at] = half.cos() * F64(parts[at]) / model.length(parts)
-      + half.sin() * F64(away[at]) / model.length(away)
-  }
-
+  measured = measure_away_from(edit rng, parts, min(tolerance + 0.45e-9, 180.0))
   length = (model.norm(parts) - 1).isqrt() + 1
-  measured = Measured.from_quaternion(sum) catch _ { panic("its length is 1") }
   EdgeCase { parts, length, measured, tolerance }
 }
 
