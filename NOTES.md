@@ -20,8 +20,11 @@
 ## Other rules
 - A tolerance is from 0.000001° to 180°. Floats can't honor a much smaller one, and `exact` is the
   command for a tolerance of zero.
-- A deviation that equals the tolerance, to nine places, is within it.
-- If two matches have the same Σ and the same deviation, the class with the smaller angle wins.
+- A deviation that equals the tolerance is within it. So that floats can't spoil that, 10⁻¹²° is
+  allowed for their error.
+- A deviation is printed to nine places, or as the tolerance itself if rounding would pass it.
+- If two matches have the same Σ and the same deviation, to nine places, the class with the smaller
+  angle wins.
 - The letter in a name such as Σ13b counts that Σ's classes by rising angle, and then by the axis
   of their quaternions. A Σ with one class, or more than 26, has no letter. The class's quaternion
   always identifies it.

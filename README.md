@@ -77,7 +77,8 @@ The exit code is 0 for a report, 2 for a wrong command line and 1 if the output 
   entered, and no other description has a smaller angle.
 - No plane that's left out is as densely shared as one that's listed. The list has at least six
   rows, densest first, and each row's area is spanned by two shared sites.
-- A match's deviation, as the program computes it, is at most the tolerance.
+- A match's angle from the measurement, as the program computes it, is at most the tolerance plus
+  10⁻¹²° for the floats' error.
 - Of the rotations that are within the tolerance and in the cone that `near` searches, none has a
   lower Σ than the match, and none with the same Σ has a smaller computed deviation.
 
@@ -88,6 +89,7 @@ that a deviation is the true angle, or that the cone has every rotation within t
 **Only tested:**
 - That the cone has every rotation within the tolerance, at the very edge of tolerances from
   0.000001° to 180°. Over that range, whole searches are also compared with slower ones.
+- That the true angle decides what's within a tolerance, down to 2 × 10⁻¹²° from its edge.
 - Deviations, which are floats rounded to 0.000000001°, and which class wins a dead heat.
 - The letters in names, for every class up to Σ1400, and against 27 standard names.
 - That no plane is listed twice, and that the list stops at the sixth and its ties.

@@ -9,8 +9,11 @@ pub table Invalid | message: LogLine {
   zero_quaternion | "the quaternion can't be zero"
 }
 
-// Deviations are rounded to this many places of a degree. That hides the floats' own error, which
-// would otherwise decide whether 61° is within 1° of 60°.
+// A bound in degrees on the floats' own error in an angle. Without an allowance for it, it would
+// decide whether 61° is within 1° of 60°.
+const max_error = 1e-12
+
+// Deviations are printed and compared with each other to this many places of a degree.
 pub const deviation_places = 9
 
 pub fn Measured.from_axis_angle(axis: [F64; 3], degrees: F64) -> Measured {
@@ -39,8 +42,17 @@ fn normalized<n>(parts: [F64; n]) -> [F64; n]? {
   scaled
 }
 
-// The angle in degrees of the turn from this rotation to a whole-number quaternion's.
+// A rounded deviation can't tell this, since rounding may carry it across the tolerance.
+pub fn Measured.is_within(self, tolerance: F64, exact: [Int; 4]) -> Bool {
+  @degrees_to(exact) <= tolerance + max_error
+}
+
 pub fn Measured.deviation(self, exact: [Int; 4]) -> F64 {
+  @degrees_to(exact).round_to(deviation_places)
+}
+
+// The angle of the turn from this rotation to a whole-number quaternion's.
+fn Measured.degrees_to(self, exact: [Int; 4]) -> F64 {
   var along = 0.0, squared_across = 0.0
   for at in 0..4 { along += F64(exact[at]) * @parts[at] }
   for at in 0..4 {
@@ -49,5 +61,5 @@ pub fn Measured.deviation(self, exact: [Int; 4]) -> F64 {
   }
 
   // An arc cosine would lose half of a small angle's digits.
-  (2.0 * squared_across.sqrt().atan2(along.abs())).to_degrees().round_to(deviation_places)
+  (2.0 * squared_across.sqrt().atan2(along.abs())).to_degrees()
 }

@@ -33,12 +33,12 @@ pub fn Match.rotation(self) -> Quaternion {
 }
 
 spec fn Match.is_within(self, measured: Measured, tolerance: Tolerance) -> Bool {
-  @deviation == measured.deviation(@parts) and @deviation <= tolerance
+  measured.is_within(tolerance, @parts) and @deviation == min(measured.deviation(@parts), tolerance)
 }
 
 // Whether the quaternion could be a match. Every exact rotation has one that's in lowest terms.
 spec fn is_candidate(parts: [Int; 4], measured: Measured, tolerance: Tolerance) -> Bool {
-  quadruple(parts).is_in_lowest_terms() and measured.deviation(parts) <= tolerance
+  quadruple(parts).is_in_lowest_terms() and measured.is_within(tolerance, parts)
 }
 
 spec fn Match.is_as_good_as(self, rival: [Int; 4], measured: Measured) -> Bool {
@@ -66,7 +66,7 @@ spec fn is_near(n: Int, part: F64, spread: F64, radius: F64) -> Bool {
   (part - spread) * radius < F64(n) < (part + spread) * radius
 }
 
-// A quaternion turns by half of its rotation's angle. The margin covers a deviation's rounding.
+// A quaternion turns by half of its rotation's angle. The margin is well over the floats' error.
 fn spread_of(tolerance: Tolerance) -> F64 {
   (tolerance + 0.1.powi(deviation_places)).to_radians() / 2.0
 }
@@ -74,7 +74,7 @@ fn spread_of(tolerance: Tolerance) -> F64 {
 // Returns the rotation with the lowest Σ within the tolerance, and the nearest one if there are
 // several. There always is one, since a cone that's long enough holds a whole-number point.
 pub fn simplest_match(measured: Measured, tolerance: Tolerance) -> Match {
-  claim result.is_within(measured, tolerance)
+  claim result.is_within(measured, tolerance) and result.deviation <= tolerance
 
   // Nothing in the cone beats the match, however far out it is. That a candidate or its negative is
   // in the cone is a fact about the arc tangent, which only search.tests checks.
@@ -207,10 +207,10 @@ fn Search.consider(edit self, parts: [Int; 4]) {
 
   sigma = sigma_of(parts)
   if @best is some(best) and best.sigma < sigma { return }
-  deviation = @measured.deviation(parts)
-  if not (deviation <= @tolerance and is_in_lowest_terms(parts)) { return }
+  if not (@measured.is_within(@tolerance, parts) and is_in_lowest_terms(parts)) { return }
 
-  candidate = Match { parts, sigma, deviation }
+  // Rounding mustn't make a match look as if it's outside the tolerance.
+  candidate = Match { parts, sigma, deviation: min(@measured.deviation(parts), @tolerance) }
   if @best is some(best) and not candidate.beats(best) { return }
   @best = candidate
 }

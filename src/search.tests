@@ -150,7 +150,7 @@ test "agrees with walking along the measurement, down to the narrowest tolerance
 }
 
 // A box leaves the cone no room where a part is zero, and the measurement is off along that part.
-// The angle is past the tolerance, by less than what's rounded away.
+// The angle is past the tolerance, by less than what's allowed for the floats' error.
 test "a match at the very edge of the tolerance is found" (seed: u32, at: u8, is_below: Bool) {
   var rng = random.new(seed)
   var planted = random_turn(edit rng, 30)
@@ -159,7 +159,7 @@ test "a match at the very edge of the tolerance is found" (seed: u32, at: u8, is
 
   for tolerance in [0.000_001, 0.000_1, 0.01, 0.4] {
     var parts = measure(planted).parts
-    parts[at % 4] = ((tolerance + 0.4e-9).to_radians() / 2.0).tan()
+    parts[at % 4] = ((tolerance + 0.5e-12).to_radians() / 2.0).tan()
       * if is_below { -1.0 } else { 1.0 }
     measured = Measured.from_quaternion(parts)
     expect measured.deviation(planted) == tolerance
@@ -200,8 +200,9 @@ test "the true angle decides what's within a tolerance, however near the edge it
 
 data EdgeCase { parts: Turn, length: Int, measured: Measured, tolerance: Tolerance }
 
-// A quaternion, and a measurement that's as far from it as a tolerance allows. Of q and -q, it's
-// the one on the measurement's side. The proof of `simplest_match` relies on its being in the cone.
+// A quaternion, and a measurement that's a little further from it than a tolerance allows. Of q and
+// -q, it's the one on the measurement's side. The proof of `simplest_match` relies on the cone's
+// reaching that far.
 fn edge_case(seed: u32) -> EdgeCase {
   tested claim is_in_shell(
     result.parts,

@@ -22,9 +22,9 @@ expect_line "$(sed -n 2p first)"
 expect_line 'Shared sites:  1/2933279801'
 
 # The longest search is for a rotation that just misses Σ1. About [1 0 0], the match is the first
-# odd n for which 2 atan(1/n) rounds to 0.000201000°. That's 570107, and Σ is (n² + 1) / 2.
+# odd n for which 2 atan(1/n) is at most 0.000201°. That's 570109, and Σ is (n² + 1) / 2.
 "$PROGRAM" near --angle 0.000101 --axis 1 0 0 --tolerance 0.0001 > out
-expect_line "Shared sites:  1/$(((570107 * 570107 + 1) / 2))"
+expect_line "Shared sites:  1/$(((570109 * 570109 + 1) / 2))"
 
 code=0
 "$PROGRAM" exact 0 0 0 0 2> out || code=$?
