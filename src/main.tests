@@ -132,3 +132,15 @@ test "a measurement that isn't one rotation and a tolerance is refused" with sce
     expect run_command("near --quaternion 0 0 0 0 -t 1") == refusal("the quaternion can't be zero")
   })
 }
+
+test "a measurement that a float would change is refused" with scenarios {
+  with_tool(() => {
+    // This is the twin's 60° and many whole turns, but the nearest float is just whole turns.
+    expect run_command("near --angle 36000000000000000060 --axis 1 1 1 -t 1")
+      == refusal("--angle: must be from -3600 to 3600 degrees")
+
+    // The nearest floats to these three are all the same.
+    expect run_command("near --angle 60 --axis 3e-324 7e-324 5e-324 -t 1")
+      == refusal("the numbers are too small to tell a direction")
+  })
+}
