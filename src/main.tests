@@ -144,3 +144,47 @@ test "a measurement that a float would change is refused" with scenarios {
       == refusal("the numbers are too small to tell a direction")
   })
 }
+
+// A negative angle negates the quaternion, so the matrix's heading goes the other way around.
+fn without_heading(report: Str) -> Text {
+  report.lines().filter(line => not line.starts_with("Rotation from")).join("\n")
+}
+
+// Rule 6, from the text that's typed.
+test "whole turns don't change a match, and too many for a float are refused" with scenarios {
+  with_tool(() => {
+    near = "near --axis 2 -7 3 -t 0.1 --angle"
+    plain = run_command("{near} 47.3")
+    expect plain.exit_code == 0
+    for turns in -10..=9 {
+      turned = run_command("{near} {473 + 3600 * turns}e-1")
+      expect without_heading(turned.stdout) == without_heading(plain.stdout)
+    }
+
+    for zeros in 0..30 {
+      more_turns = "36" + "0".repeat(zeros)
+      for angle in ["{more_turns}47.3", "-{more_turns}312.7"] {
+        expect run_command("{near} {angle}")
+          == refusal("--angle: must be from -3600 to 3600 degrees")
+      }
+    }
+  })
+}
+
+test "scaling a direction doesn't change a match, and too little for a float is refused"
+    with scenarios {
+  with_tool(() => {
+    for option in ["--angle 47.3 --axis 2# -7# 3#", "--quaternion 7# -2.1# 5# 3#"] {
+      plain = run_command("near -t 0.1 {option.replace("#", "")}")
+      expect plain.exit_code == 0
+      for power in -308..=307 by 41 {
+        expect run_command("near -t 0.1 {option.replace("#", "e{power}")}") == plain
+      }
+
+      for power in -324..=-309 {
+        expect run_command("near -t 0.1 {option.replace("#", "e{power}")}")
+          == refusal("the numbers are too small to tell a direction")
+      }
+    }
+  })
+}
