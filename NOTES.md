@@ -20,6 +20,8 @@
 ## Other rules
 - A tolerance is from 0.000001° to 180°. Floats can't honor a much smaller one, and `exact` is the
   command for a tolerance of zero.
+- A measured angle is from -3600° to 3600°, and a measured axis or quaternion needs a part of at
+  least about 2.2 × 10⁻³⁰⁸. Beyond those, a float wouldn't hold the rotation that was typed.
 - A deviation that equals the tolerance is within it. So that floats can't spoil that, 10⁻¹²° is
   allowed for their error.
 - A deviation is printed to nine places, or as the tolerance itself if rounding would pass it.

@@ -27,8 +27,11 @@ Part is Shown, FromText {
   fn read(text: Str) -> Part? { Part { number: try Integer.parse_decimal(text, text.size) } }
 }
 
+// Reading a larger angle as a float could move it by more than a match is allowed for error.
+type Angle = F64 where -3600.0 <= it <= 3600.0, "must be from -3600 to 3600 degrees"
+
 data Measurement {
-  angle: F64?,                        // the angle of the rotation
+  angle: Angle?,                      // the angle of the rotation
   axis: (F64, F64, F64)?,             // its axis, in the first crystal
   quaternion: (F64, F64, F64, F64)?,  // the rotation, in place of an angle and an axis
   tolerance: Tolerance,               // how far the match may be from the rotation
@@ -45,10 +48,19 @@ Measurement is cli.Cli {
 
 fn Measurement.rotation(self) -> Measured {
   match (@angle, @axis, @quaternion) {
-    (some(angle), some((u, v, w)), none) => Measured.from_axis_angle([u, v, w], angle)
-    (none, none, some((w, x, y, z))) => Measured.from_quaternion([w, x, y, z])
+    (some(angle), some((u, v, w)), none) => Measured.from_axis_angle(direction([u, v, w]), angle)
+    (none, none, some((w, x, y, z))) => Measured.from_quaternion(direction([w, x, y, z]))
     else => fail cli.invalid("csl", "give either --angle and --axis, or --quaternion")
   }
+}
+
+// The smallest floats have few digits, so reading them may have changed the parts' ratios.
+fn direction<n>(parts: [F64; n]) -> [F64; n] {
+  if parts.any(part => part != 0.0) and parts.all(part => part.abs() < F64.smallest_normal()) {
+    fail cli.invalid("csl", "the numbers are too small to tell a direction")
+  }
+
+  parts
 }
 
 fn run(options: Options) -> Text {
