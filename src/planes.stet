@@ -58,7 +58,7 @@ const max_steps = 5
 
 // Returns the six densest planes and any that tie with the last of them, densest first.
 pub fn densest(cell: Cell) -> List<Plane> {
-  claim result.size >= listed_count and is_densest_first(result)
+  claim result.size >= 6 and is_densest_first(result)
   claim every plane in result {
     not plane.area.value().is_zero() and is_spanned(cell, plane.area.value())
   }
