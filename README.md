@@ -72,24 +72,28 @@ The exit code is 0 for a report, 2 for a wrong command line and 1 if the output 
   fraction, the number in the class's name, the matrix's denominator and the Σ that `near` chooses
   by are all the textbook's Σ, which is the odd part of W² + X² + Y² + Z² in lowest terms.
 - Two rotations get the same class if they differ only by quarter turns of either crystal about its
-  cube axes, by swapping the crystals or by scaling the quaternion, and never otherwise. Quarter
-  turns make up all 24 rotations of a cube. The class's quaternion describes the boundary that you
-  entered, and no other description has a smaller angle.
+  cube axes, by swapping the crystals or by scaling the quaternion, and never otherwise. The
+  class's quaternion describes the boundary that you entered, and no other description has a smaller
+  angle.
 - No plane that's left out is as densely shared as one that's listed. The list has at least six
   rows, densest first, and each row's area is spanned by two shared sites.
-- A match's angle from the measurement, as the program computes it, is at most the tolerance plus
-  10⁻¹²° for the floats' error.
-- Of the rotations that are within the tolerance and in the cone that `near` searches, none has a
-  lower Σ than the match, and none with the same Σ has a smaller computed deviation.
+- A match has passed the program's check against the tolerance.
+- Of the rotations that pass that check and are in the cone that `near` searches, none has a lower Σ
+  than the match, and none with the same Σ has a smaller computed deviation.
 
 **Where the proofs stop.** They're about the numbers, and not the text that's printed for them. They
 don't show that the command ends. The prover can't follow an arc tangent here, so it isn't proved
-that a deviation is the true angle, or that the cone has every rotation within the tolerance.
+that a deviation is the true angle, that the check against the tolerance is right, or that the cone
+has every rotation that passes it.
 
 **Only tested:**
 - That the cone has every rotation within the tolerance, at the very edge of tolerances from
   0.000001° to 180°. Over that range, whole searches are also compared with slower ones.
 - That the true angle decides what's within a tolerance, down to 2 × 10⁻¹²° from its edge.
+- That all the descriptions of a measurement get one class. The floats' error can still tell them
+  apart within 2 × 10⁻¹²° of the tolerance's edge, or in a dead heat whose deviation is that near to
+  rounding the other way.
+- That quarter turns make up all 24 rotations of a cube.
 - Deviations, which are floats rounded to 0.000000001°, and which class wins a dead heat.
 - The letters in names, for every class up to Σ1400, and against 27 standard names.
 - That no plane is listed twice, and that the list stops at the sixth and its ties.
