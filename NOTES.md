@@ -1,13 +1,7 @@
 # Notes
 
 ## Open questions
-- **Which sites count in silicon?** Its diamond structure is a face-centered lattice with two atoms
-  to a site. Whether the second atoms coincide too changes with a quarter turn of one crystal, which
-  the spec says must change nothing. So the command counts the sites of the lattice. Counting
-  atoms instead, with one at the origin, the twin `3 1 1 1` shares 1/3 but the twin `0 1 1 -2` 1/6.
-- **Is a boundary the same from either side?** The spec names only the cube's symmetries. As in the
-  published tables, swapping the two crystals keeps the classification too. It first matters at
-  Σ39b, where `8 3 2 1` and `8 -3 -2 -1` would otherwise be two classes.
+None.
 
 ## Rules that must always hold
 1. The matrix is exactly the rotation that I entered. Nothing in it is rounded.
@@ -17,9 +11,15 @@
    classification, and no others do.
 5. No plane that's left out is as densely shared as one that's listed.
 6. A measured boundary is matched only within its tolerance.
-7. Nothing within the tolerance shares more sites than the match does.
+7. Nothing within the tolerance shares more sites than `near`'s match does.
+8. A map's boundary is matched only within its class's allowance, and no counted class of lower Σ is
+   within its own. It's general only if none is.
+9. Swapping a boundary's grains, giving either a cube-symmetric orientation, or turning the whole
+   sample doesn't change its class, outside the margin for floats that README.md states.
+10. A map's class rows and `general` count every boundary exactly once, whatever the lines' order.
 
 ## Other rules
+- Silicon counts the sites of its face-centered lattice, and not the two atoms at each.
 - A tolerance is from 0.000001° to 180°. Floats can't honor a much smaller one, and `exact` is the
   command for a tolerance of zero.
 - A measured angle is from -3600° to 3600°, and a measured axis or quaternion needs a part of at
@@ -29,6 +29,15 @@
 - A deviation is printed to nine places, or as the tolerance itself if rounding would pass it.
 - If two matches have the same Σ and the same deviation, to nine places, the class with the smaller
   angle wins.
+- A map's allowances have the same edges and dead heats as a tolerance. Its angles are then rounded
+  to three places, so a printed deviation can be up to 0.0005° over its allowance.
+- Euler angles have the same ranges in `near --euler` as in a map. The range is checked on the
+  nearest float, but a length's is checked exactly.
+- A number in a map may have a sign, an exponent, and digits on just one side of its point.
+- A map's lines are UTF-8, apart from comments, and a byte-order mark is skipped. A comment can't
+  follow a grain or a boundary on its line.
+- If a map has several faulty lines, the first is named, except that unknown grains are looked for
+  last, once every line has been read.
 - The letter in a name such as Σ13b counts that Σ's classes by rising angle, and then by the axis
   of their quaternions. A Σ with one class, or more than 26, has no letter. The class's quaternion
   always identifies it.
