@@ -3,7 +3,7 @@ import big { Integer }
 import cli
 import io
 import ./crystal { Lattice }
-import ./measured { Invalid, Measured }
+import ./measured { Invalid, Measured, Unit }
 import ./quaternion { Quaternion }
 import ./report
 import ./search { Tolerance }
@@ -31,10 +31,12 @@ Part is Shown, FromText {
 type Angle = F64 where -3600.0 <= it <= 3600.0, "must be from -3600 to 3600 degrees"
 
 data Measurement {
-  angle: Angle?,                      // the angle of the rotation
-  axis: (F64, F64, F64)?,             // its axis, in the first crystal
-  quaternion: (F64, F64, F64, F64)?,  // the rotation, in place of an angle and an axis
-  tolerance: Tolerance,               // how far the match may be from the rotation
+  angle: Angle?,                           // the angle of the rotation
+  axis: (F64, F64, F64)?,                  // its axis, in the first crystal
+  quaternion: (F64, F64, F64, F64)?,       // the rotation, in place of an angle and an axis
+  euler: (F64, F64, F64, F64, F64, F64)?,  // or Bunge's angles for grain A, and then for B
+  radians: Bool,                           // the Euler angles are in radians
+  tolerance: Tolerance,                    // how far the match may be from the rotation
 }
 
 Options is cli.Cli { lattice as "-l --lattice", command as "COMMAND" }
@@ -43,15 +45,31 @@ Measurement is cli.Cli {
   angle as "--angle DEGREES"
   axis as "--axis U V W"
   quaternion as "--quaternion W X Y Z"
+  euler as "--euler A1 A A2 B1 B B2"
   tolerance as "-t --tolerance DEGREES"
 }
 
 fn Measurement.rotation(self) -> Measured {
-  match (@angle, @axis, @quaternion) {
-    (some(angle), some((u, v, w)), none) => Measured.from_axis_angle(direction([u, v, w]), angle)
-    (none, none, some((w, x, y, z))) => Measured.from_quaternion(direction([w, x, y, z]))
-    else => fail cli.invalid("csl", "give either --angle and --axis, or --quaternion")
+  if @radians and @euler is none { fail cli.invalid("csl", "--radians needs --euler") }
+  match (@angle, @axis, @quaternion, @euler) {
+    (some(angle), some((u, v, w)), none, none) => {
+      Measured.from_axis_angle(direction([u, v, w]), angle)
+    }
+    (none, none, some((w, x, y, z)), none) => Measured.from_quaternion(direction([w, x, y, z]))
+    (none, none, none, some((a1, a, a2, b1, b, b2))) => {
+      unit = angle_unit(@radians)
+      orientation([a1, a, a2], unit).turn_to(orientation([b1, b, b2], unit))
+    }
+    else => fail cli.invalid("csl", "give either --angle and --axis, or --quaternion, or --euler")
   }
+}
+
+fn angle_unit(is_radians: Bool) -> Unit {
+  if is_radians { :radians } else { :degrees }
+}
+
+fn orientation(angles: [F64; 3], unit: Unit) -> Measured {
+  Measured.from_euler(angles, unit) else fail cli.invalid("csl", "--euler: must be {unit.range}")
 }
 
 // The smallest floats have few digits, so reading them may have changed the parts' ratios.

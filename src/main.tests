@@ -117,9 +117,12 @@ test "a measurement that isn't one rotation and a tolerance is refused" with sce
       "--angle 5",
       "--axis 1 0 0",
       "--angle 5 --axis 1 0 0 --quaternion 1 0 0 0",
+      "--euler 0 0 0 1 2 3 --angle 5",
+      "--euler 0 0 0 1 2 3 --angle 5 --axis 1 0 0",
+      "--euler 0 0 0 1 2 3 --quaternion 1 0 0 0",
     ] {
       expect run_command("near -t 1 {rotation}")
-        == refusal("give either --angle and --axis, or --quaternion")
+        == refusal("give either --angle and --axis, or --quaternion, or --euler")
     }
 
     for tolerance in ["0", "-1", "0.0000009", "180.1"] {
@@ -185,6 +188,42 @@ test "scaling a direction doesn't change a match, and too little for a float is 
         expect run_command("near -t 0.1 {option.replace("#", "e{power}")}")
           == refusal("the numbers are too small to tell a direction")
       }
+    }
+  })
+}
+
+test "a seed and its twin are reported from their Euler angles" with scenarios {
+  with_tool(() => {
+    expect run_command("near --euler 35.20 42.70 18.40 89.95 65.32 20.90 -t 2 --lattice fcc")
+      == CommandResult {
+        stdout: "Deviation:     0.398588863°, within the tolerance of 2°\n{twin_report}",
+      }
+  })
+}
+
+test "Euler angles report as the quaternion from A to B does, with W not negative" with scenarios {
+  with_tool(() => {
+    // Each has B turned from A by 270° about A's own z, or by 90° about its x.
+    for (euler, quaternion) in [
+      ("10 20 30 10 20 300", "1 0 0 -1"),
+      ("-350 20 30 10 20 -60", "1 0 0 -1"),
+      ("10 20 0 10 110 0", "1 1 0 0"),
+      ("6.3 -6.3 0 6.3 -6.3 4.71238898038469 --radians", "1 0 0 -1"),
+    ] {
+      report = run_command("near -t 1 --euler {euler}")
+      expect report.exit_code == 0 and report == run_command("near -t 1 --quaternion {quaternion}")
+    }
+  })
+}
+
+test "Euler angles out of range, and radians without them, are refused" with scenarios {
+  with_tool(() => {
+    expect run_command("near -t 1 --euler 0 -360.001 0 0 0 0")
+      == refusal("--euler: must be from -360 to 360 degrees")
+    expect run_command("near -t 1 --euler 0 0 0 0 0 6.31 --radians")
+      == refusal("--euler: must be from -6.3 to 6.3 radians")
+    for rotation in ["--angle 1 --axis 1 0 0", "--quaternion 1 0 0 0"] {
+      expect run_command("near -t 1 --radians {rotation}") == refusal("--radians needs --euler")
     }
   })
 }

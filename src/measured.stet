@@ -1,5 +1,7 @@
 // A rotation that was measured, and so is known only roughly.
 
+import arrays
+
 // A quaternion w x y z of length 1.
 pub type Measured { pub readonly parts: [F64; 4] }
 
@@ -7,6 +9,12 @@ pub table Invalid | message: LogLine {
   not_finite      | "a measured rotation needs finite numbers"
   zero_axis       | "the axis can't be zero"
   zero_quaternion | "the quaternion can't be zero"
+}
+
+// What Euler angles are given in.
+pub table Unit | limit: F64 | range: LogLine {
+  degrees      | 360.0      | "from -360 to 360 degrees"
+  radians      | 6.3        | "from -6.3 to 6.3 radians"
 }
 
 // A bound in degrees on the floats' own error in an angle. Without an allowance for it, it would
@@ -25,6 +33,45 @@ pub fn Measured.from_axis_angle(axis: [F64; 3], degrees: F64) -> Measured {
 
 pub fn Measured.from_quaternion(parts: [F64; 4]) -> Measured {
   Measured { parts: normalized(parts) else fail Invalid.zero_quaternion }
+}
+
+// A grain's orientation from Bunge's angles: a turn about z, then the new x, then the new z.
+// Returns none if an angle is out of range.
+pub fn Measured.from_euler(angles: [F64; 3], unit: Unit) -> Measured? {
+  if not angles.all(angle => angle.abs() <= unit.limit) { return none }
+  [first, tilt, last] = arrays.map(angles, angle => unit.in_radians(angle) / 2.0)
+  about_z(first).after(about_x(tilt)).after(about_z(last))
+}
+
+fn Unit.in_radians(self, angle: F64) -> F64 {
+  match self {
+    :degrees => angle.to_radians()
+    :radians => angle
+  }
+}
+
+fn about_x(half: F64) -> Measured { Measured { parts: [half.cos(), half.sin(), 0.0, 0.0] } }
+
+fn about_z(half: F64) -> Measured { Measured { parts: [half.cos(), 0.0, 0.0, half.sin()] } }
+
+// The rotation from this orientation to another, in this one's axes. Its w isn't negative.
+pub fn Measured.turn_to(self, other: Measured) -> Measured {
+  [w, x, y, z] = @parts
+  turn = Measured { parts: [w, -x, -y, -z] }.after(other)
+  if turn.parts[0] < 0.0 { Measured { parts: arrays.map(turn.parts, part => -part) } } else { turn }
+}
+
+// Hamilton's product.
+fn Measured.after(self, other: Measured) -> Measured {
+  (p, q) = (@parts, other.parts)
+  Measured {
+    parts: [
+      p[0] * q[0] - p[1] * q[1] - p[2] * q[2] - p[3] * q[3],
+      p[0] * q[1] + p[1] * q[0] + p[2] * q[3] - p[3] * q[2],
+      p[0] * q[2] - p[1] * q[3] + p[2] * q[0] + p[3] * q[1],
+      p[0] * q[3] + p[1] * q[2] - p[2] * q[1] + p[3] * q[0],
+    ],
+  }
 }
 
 // Scales a vector to length 1. Returns none if it's zero.

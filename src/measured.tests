@@ -1,3 +1,7 @@
+import arrays
+import random
+import ./grain_model { edges_after, edges_of }
+
 test "about one axis, the deviation is the difference of the angles" (whole_turns: i16) {
   degrees = 61.0 + 360.0 * F64(whole_turns)
   expect Measured.from_axis_angle([1.0, 1.0, 1.0], degrees).deviation([3, 1, 1, 1]) == 1.0
@@ -25,4 +29,27 @@ test "what isn't a rotation is refused" {
   expect Measured.from_quaternion([1.0, 0.0, 0.0, bad]) fails :not_finite
   expect Measured.from_axis_angle([0.0, -0.0, 0.0], 5.0) fails :zero_axis
   expect Measured.from_quaternion([0.0; 4]) fails :zero_quaternion
+}
+
+test "the turn between two grains takes A's edges to B's, in A's axes" (seed: u32, unit: Unit) {
+  var rng = random.new(seed)
+  (a, b) = (grain_model.random_angles(edit rng), grain_model.random_angles(edit rng))
+  [from, to] = arrays.map([a, b], degrees => {
+    angles = arrays.map(degrees, angle => if unit is :radians { angle.to_radians() } else { angle })
+    Measured.from_euler(angles, unit) else panic("the angles are in range")
+  })
+
+  turn = from.turn_to(to).parts
+  expected = grain_model.seen_from(edges_of(a), edges_of(b))
+  expect turn[0] >= 0.0 and grain_model.degrees_between(edges_after(turn), expected) < max_error
+}
+
+test "each Euler angle can reach its limit, and go no further" {
+  (unit, limit) = each((Unit.degrees, 360.0), (Unit.radians, 6.3))
+  (at, sign) = (each(0..3), each(1.0, -1.0))
+  var angles = [0.0; 3]
+  angles[at] = sign * limit
+  expect Measured.from_euler(angles, unit) is not none
+  angles[at] = each(sign * (limit + 1e-12), F64.nan())
+  expect Measured.from_euler(angles, unit) is none
 }
