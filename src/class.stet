@@ -75,7 +75,7 @@ pub fn Class.name(self) -> Text {
 }
 
 // Each class has a quaternion whose norm is Σ itself, so this tries every sum of four squares.
-fn classes_with(sigma: Int) -> List<Class> {
+pub fn classes_with(sigma: Int) -> List<Class> {
   var classes = List<Class>()
   for w in 1..=sigma.isqrt() {
     for x in 0..=w {

@@ -1,4 +1,4 @@
-import ./model { Turn }
+import ./model
 
 // From the standard table of cubic coincidence lattices (Grimmer, Bollmann and Warrington, 1974).
 const published = [
@@ -46,37 +46,9 @@ test "a Σ with more classes than letters has no letter" {
 // Past the last Σ that the program tries to letter.
 const max_listed_sigma = 1400
 
-// Each boundary has one description that's in lowest terms and inside the fundamental zone. Returns
-// them by Σ.
-fn standard_descriptions() -> Map<Int, List<Turn>> {
-  var by_sigma = Map<Int, List<Turn>>()
-  for w in 1..=(4 * max_listed_sigma).isqrt() {
-    for x in 0..=w / 2 {
-      for y in 0..=x {
-        for z in 0..=y {
-          turn = [w, x, y, z]
-          is_in_zone = w >= x + y + z and (w + x).pow(2) < 2 * w * w
-          if is_in_zone and model.common_factor(turn) == 1 {
-            by_sigma.get_or_insert(model.sigma(turn), []).push(turn)
-          }
-        }
-      }
-    }
-  }
-
-  by_sigma
-}
-
 test "every class up to Σ1400 has its name, and no two have the same letter" {
   set_time_limit(120s)
-  by_sigma = standard_descriptions()
-  for sigma in 1..=max_listed_sigma by 2 {
-    turns = (by_sigma.get(sigma) else panic("each odd number is a Σ")).sorted_by(
-      turn => (F64(model.norm(turn)) / F64(turn[0].pow(2)), turn[1], turn[2], turn[3])
-    )
-    for at, [w, x, y, z] in turns {
-      letter = if 2 <= turns.size <= 26 { "{Char(u8('a') + u8(at))}" } else { "" }
-      expect Class.of_rotation(Quaternion(w, x, y, z)).name() == "Σ{sigma}{letter}"
-    }
+  for (name, [w, x, y, z]) in model.named_classes(max_listed_sigma) {
+    expect Class.of_rotation(Quaternion(w, x, y, z)).name() == name
   }
 }

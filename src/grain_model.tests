@@ -2,6 +2,7 @@
 // where the program multiplies quaternions, and it calls none of the program's code.
 import arrays
 import random
+import ./model { Turn }
 
 pub type Direction = [F64; 3]
 
@@ -59,3 +60,61 @@ pub fn random_angles(edit rng: random.Rng) -> [F64; 3] {
   for edit angle in angles { angle = 720.0 * rng.float() - 360.0 }
   angles
 }
+
+fn edges_of_turn(turn: Turn) -> Edges {
+  edges_after(arrays.map(turn, part => F64(part) / model.length(turn)))
+}
+
+// The 24 ways to set a cube on the axes.
+pub const cube_settings: List<Edges> = model.cube_turns
+  .filter(turn => (turn[0], turn[1], turn[2], turn[3]) > (0, 0, 0, 0))
+  .map(turn => arrays.map(edges_of_turn(turn), edge => arrays.map(edge, part => part.round())))
+
+// The same cube, with other edges called x, y and z.
+pub fn relabeled(edges: Edges, setting: Edges) -> Edges {
+  arrays.map(setting, along => {
+    arrays.map([0, 1, 2], at => dot(along, [edges[0][at], edges[1][at], edges[2][at]]))
+  })
+}
+
+// Every way to label each grain's edges, seen from each grain.
+fn descriptions(a: Edges, b: Edges) -> List<Edges> {
+  var views = List<Edges>()
+  for of_a in cube_settings {
+    for of_b in cube_settings {
+      (one, other) = (relabeled(a, of_a), relabeled(b, of_b))
+      views.extend([seen_from(one, other), seen_from(other, one)])
+    }
+  }
+
+  views
+}
+
+fn least_degrees(views: [Edges], turn: Turn) -> F64 {
+  exact = edges_of_turn(turn)
+  var least = 180.0
+  for view in views { least = min(least, degrees_between(view, exact)) }
+  least
+}
+
+pub fn deviation(a: Edges, b: Edges, class: Turn) -> F64 {
+  least_degrees(descriptions(a, b), class)
+}
+
+// `class` is a name and a deviation.
+pub data Answer { angle: F64, class: (Text, F64)? }
+
+pub fn classify(a: Edges, b: Edges, max_sigma: Int, allowance: fn(F64) -> F64) -> Answer {
+  views = descriptions(a, b)
+  within = model.named_classes(max_sigma)
+    .map(((name, turn)) => (model.sigma(turn), least_degrees(views, turn), name))
+    .filter(((sigma, degrees, _)) => degrees <= allowance(F64(sigma)))
+  Answer {
+    angle: least_degrees(views, [1, 0, 0, 0]),
+    class: within.min_by(found => (found.0, found.1)).map(found => (found.2, found.1)),
+  }
+}
+
+pub fn brandon(sigma: F64) -> F64 { 15.0 * sigma.pow(-0.5) }
+
+pub fn palumbo(sigma: F64) -> F64 { 15.0 / sigma.cbrt().sqrt().powi(5) }

@@ -1,6 +1,8 @@
 // A rotation that was measured, and so is known only roughly.
 
 import arrays
+import ./quaternion { Quaternion }
+import ./symmetry
 
 // A quaternion w x y z of length 1.
 pub type Measured { pub readonly parts: [F64; 4] }
@@ -72,6 +74,19 @@ fn Measured.after(self, other: Measured) -> Measured {
       p[0] * q[3] + p[1] * q[2] - p[2] * q[1] + p[3] * q[0],
     ],
   }
+}
+
+// The description of this boundary that has the smallest angle. The symmetries are removed exactly,
+// from whole numbers that keep far more of each part than `max_error` needs.
+pub fn Measured.disorientation(self) -> Measured {
+  [w, x, y, z] =
+    arrays.map(@parts, part => (part * 1e18).round().to_int() else panic("a part is at most 1"))
+  exact = symmetry.disorientation(Quaternion(w, x, y, z))
+  parts = arrays.map(
+    [exact.w, exact.x, exact.y, exact.z],
+    part => part.to_float() else panic("a part has about 18 digits"),
+  )
+  Measured.from_quaternion(parts) catch _ { panic("a disorientation is a rotation") }
 }
 
 // Scales a vector to length 1. Returns none if it's zero.

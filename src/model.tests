@@ -123,6 +123,44 @@ pub fn disorientation(turn: Turn) -> Turn {
   [w / factor, x / factor, y / factor, z / factor]
 }
 
+// Each boundary has one description that's in lowest terms and inside the fundamental zone. Returns
+// them by Σ.
+fn standard_descriptions(max_sigma: Int) -> Map<Int, List<Turn>> {
+  var by_sigma = Map<Int, List<Turn>>()
+  for w in 1..=(4 * max_sigma).isqrt() {
+    for x in 0..=w / 2 {
+      for y in 0..=x {
+        for z in 0..=y {
+          turn = [w, x, y, z]
+          is_in_zone = w >= x + y + z and (w + x).pow(2) < 2 * w * w
+          if is_in_zone and common_factor(turn) == 1 {
+            by_sigma.get_or_insert(sigma(turn), []).push(turn)
+          }
+        }
+      }
+    }
+  }
+
+  by_sigma
+}
+
+// Each class's name and standard description, by Σ and then by letter.
+pub fn named_classes(max_sigma: Int) -> List<(Text, Turn)> {
+  by_sigma = standard_descriptions(max_sigma)
+  var classes = List<(Text, Turn)>()
+  for odd in 1..=max_sigma by 2 {
+    turns = (by_sigma.get(odd) else panic("each odd number is a Σ")).sorted_by(
+      turn => (F64(norm(turn)) / F64(turn[0].pow(2)), turn[1], turn[2], turn[3])
+    )
+    for at, turn in turns {
+      letter = if 2 <= turns.size <= 26 { "{Char(u8('a') + u8(at))}" } else { "" }
+      classes.push(("Σ{odd}{letter}", turn))
+    }
+  }
+
+  classes
+}
+
 // A patch of size × size neighboring points in the plane (h k l), which is in lowest terms.
 pub fn patch_of_plane(indices: Point, size: Int) -> List<Point> {
   [h, k, l] = indices

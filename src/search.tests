@@ -1,13 +1,10 @@
 import random
 import ./model { Turn }
+import ./samples { measure, measure_away_from, random_turn }
 
 fn name_near(axis: [F64; 3], degrees: F64, tolerance: Tolerance) -> Text {
   found = simplest_match(Measured.from_axis_angle(axis, degrees), tolerance)
   Class.of_rotation(found.rotation()).name()
-}
-
-fn measure(turn: Turn) -> Measured {
-  Measured.from_quaternion([F64(turn[0]), F64(turn[1]), F64(turn[2]), F64(turn[3])])
 }
 
 test "a denser lattice beats a nearer one" {
@@ -92,15 +89,6 @@ fn fine_degrees_between(p: Turn, q: Turn) -> F64 {
 
 const rounding_error = 0.51e-9
 
-fn random_turn(edit rng: random.Rng, largest: Int) -> Turn {
-  var turn = [0; 4]
-  while turn == [0; 4] {
-    for edit part in turn { part = rng.below(2 * largest + 1) - largest }
-  }
-
-  turn
-}
-
 // The whole numbers from just below to just above a part's share of n.
 fn nearest_parts(n: Int, ratio: F64, slack: F64) -> List<Int> {
   low = (F64(n) * (ratio - slack)).floor().to_int() else panic("a ratio is at most 1")
@@ -165,23 +153,6 @@ test "a match at the very edge of the tolerance is found" (seed: u32, at: u8, is
     expect measured.deviation(planted) == tolerance
     expect simplest_match(measured, tolerance).sigma <= model.sigma(planted)
   }
-}
-
-// A measurement that's this many degrees from the turn, in a random direction.
-fn measure_away_from(edit rng: random.Rng, turn: Turn, degrees: F64) -> Measured {
-  // Multiplying by a quaternion with no w gives a perpendicular one.
-  var across = random_turn(edit rng, [1, 1000][rng.below(2)])
-  across[0] = 0
-  if across == [0; 4] { across[1] = 1 }
-  away = model.multiply(turn, across)
-  half = degrees.to_radians() / 2.0
-  var sum = [0.0; 4]
-  for at in 0..4 {
-    sum[at] = half.cos() * F64(turn[at]) / model.length(turn)
-      + half.sin() * F64(away[at]) / model.length(away)
-  }
-
-  Measured.from_quaternion(sum) catch _ { panic("its length is 1") }
 }
 
 // Rules 6 and 7, by true angles. Each gap is tried on both sides of a tolerance of many places.

@@ -132,9 +132,16 @@ fn remove_third_turn(sorted: Quaternion) -> Quaternion {
 fn remove_quarter_turn(take sorted: Quaternion) -> Quaternion {
   claim result.value() == without_quarter_turn(sorted.value())
 
-  Quaternion { w, x, y, z } = sorted
-  turned = Quaternion { w: w.add(x), x: w.sub(x), y: y.add(z), z: y.sub(z) }
+  (w, turned) = (sorted.w, quarter_turned(sorted))
 
   // `turned` is √2 times as long.
   if turned.w.mul(turned.w).compare(w.mul(w).mul_int(2)) > 0 { turned } else { sorted }
+}
+
+// The same boundary, described with 90° about [1 0 0] taken off.
+pub fn quarter_turned(rotation: Quaternion) -> Quaternion {
+  claim result.value() == flipped(rotation.value())
+
+  Quaternion { w, x, y, z } = rotation
+  Quaternion { w: w.add(x), x: w.sub(x), y: y.add(z), z: y.sub(z) }
 }

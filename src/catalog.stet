@@ -1,0 +1,90 @@
+// The classes that count in a grain map, and which of them a boundary matches.
+//
+// `near` searches afresh for each rotation. A map has thousands, and a cap on Σ, so its classes are
+// listed once.
+import arrays
+import ./class { Class, classes_with }
+import ./measured { Measured }
+import ./quaternion { Quaternion }
+import ./search { Tolerance }
+import ./symmetry
+
+pub type MaxSigma = Int where 1 <= it <= 99, "must be from 1 to 99"
+
+// How far a boundary may be from a class that it matches.
+pub type Criterion = brandon | palumbo | fixed(Tolerance)
+
+// In degrees.
+fn Criterion.allowance(self, sigma: Int) -> F64 {
+  match self {
+    :brandon => 15.0 / F64(sigma).sqrt()
+    :palumbo => 15.0 / F64(sigma).pow(5.0 / 6.0)
+    :fixed(tolerance) => tolerance
+  }
+}
+
+// Of a class's 1,152 descriptions, one of these two is the nearest to any disorientation.
+pub type Entry {
+  pub readonly name: Text,
+  pub readonly sigma: Int,
+  allowance: F64,
+  descriptions: [[Int; 4]; 2],
+}
+
+fn Entry.new(class: Class, sigma: Int, criterion: Criterion) -> Entry {
+  Entry {
+    name: class.name(),
+    sigma,
+    allowance: criterion.allowance(sigma),
+    descriptions: [
+      small_parts(class.disorientation),
+      small_parts(symmetry.quarter_turned(class.disorientation)),
+    ],
+  }
+}
+
+fn small_parts(rotation: Quaternion) -> [Int; 4] {
+  Quaternion { w, x, y, z } = rotation
+  arrays.map([w, x, y, z], part => part.to_int() else panic("a counted class has small parts"))
+}
+
+// The entries are in order of Σ, and then of letter.
+pub type Catalog { pub readonly entries: List<Entry> }
+
+pub fn Catalog.new(criterion: Criterion, max_sigma: MaxSigma) -> Catalog {
+  var entries = List<Entry>()
+  for sigma in 1..=max_sigma by 2 {
+    var classes = classes_with(sigma)
+    classes.sort_with((one, other) => one.comes_before(other))
+    for class in classes { entries.push(Entry(class, sigma, criterion)) }
+  }
+
+  Catalog { entries }
+}
+
+// `angle` is the boundary's smallest turn, in degrees. A general boundary has no fit.
+pub data Verdict { angle: F64, fit: Fit? }
+
+// `at` is the class's position in the catalog.
+pub data Fit { at: Size, deviation: F64 }
+
+pub fn Catalog.classify(self, boundary: Measured) -> Verdict {
+  smallest = boundary.disorientation()
+  Verdict { angle: smallest.deviation([1, 0, 0, 0]), fit: @best_fit(smallest) }
+}
+
+// The lowest Σ wins, and then the nearest. A dead heat goes to the earlier letter, as in `near`.
+fn Catalog.best_fit(self, smallest: Measured) -> Fit? {
+  var best: Fit? = none
+  for at, entry in @entries {
+    if best is some(fit) and @entries[fit.at].sigma < entry.sigma { break }
+    for parts in entry.descriptions {
+      if not smallest.is_within(entry.allowance, parts) { continue }
+      deviation = min(smallest.deviation(parts), entry.allowance)
+      if best is some(fit) and fit.deviation <= deviation { continue }
+      best = Fit { at, deviation }
+    }
+  }
+
+  best
+}

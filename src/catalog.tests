@@ -1,0 +1,95 @@
+import random
+import ./grain_model { brandon, edges_after, palumbo }
+import ./model { Turn }
+import ./samples { measure, measure_away_from, random_turn }
+import ./search
+
+const classes: List<(Text, Turn)> = model.named_classes(99)
+
+fn Catalog.name_for(self, boundary: Measured) -> Text {
+  fit = @classify(boundary).fit else return "general"
+  @entries[fit.at].name
+}
+
+// Any one of the descriptions of a boundary.
+fn disguised(edit rng: random.Rng, turn: Turn) -> Turn {
+  from_either_side = [turn[0] * [1, -1][rng.below(2)], turn[1], turn[2], turn[3]]
+  (left, right) = (model.cube_turns[rng.below(48)], model.cube_turns[rng.below(48)])
+  model.multiply(model.multiply(left, from_either_side), right)
+}
+
+fn Criterion.in_model(self, sigma: F64) -> F64 {
+  match self {
+    :brandon => brandon(sigma)
+    :palumbo => palumbo(sigma)
+    :fixed(tolerance) => tolerance
+  }
+}
+
+test "every cap on Σ lists just its classes, by Σ and then by letter" {
+  max_sigma = each(1..=99)
+  expect Catalog(:brandon, max_sigma).entries
+      .map(entry => (entry.name, entry.sigma, entry.descriptions[0]))
+    == model.named_classes(max_sigma).map(((name, turn)) => (name, model.sigma(turn), turn))
+}
+
+test "agrees with trying every description of every class" (seed: u32) {
+  var rng = random.new(seed)
+  criterion = [Criterion.brandon, :palumbo, :fixed(0.1 + 10.0 * rng.float())][rng.below(3)]
+  max_sigma = [29, 99, 1 + rng.below(99)][rng.below(3)]
+  planted = disguised(edit rng, classes[rng.below(classes.size)].1)
+  boundary = measure_away_from(edit rng, planted, 6.0 * rng.float().powi(2))
+
+  catalog = Catalog(criterion, max_sigma)
+  verdict = catalog.classify(boundary)
+  (a, b) = (edges_after([1.0, 0.0, 0.0, 0.0]), edges_after(boundary.parts))
+  expected = grain_model.classify(a, b, max_sigma, sigma => criterion.in_model(sigma))
+  expect (verdict.angle - expected.angle).abs() < 1e-9
+  expect catalog.name_for(boundary) == (expected.class?.0 else "general")
+  if verdict.fit is some(fit) and expected.class is some((_, deviation)) {
+    expect (fit.deviation - deviation).abs() < 1e-9
+  }
+}
+
+test "one tolerance for all gives near's class and deviation, up to the cap on Σ" (seed: u32) {
+  var rng = random.new(seed)
+  tolerance = 0.3 * 600.0.pow(rng.float().powi(3))
+  catalog = Catalog(:fixed(tolerance), 99)
+  for _ in 0..10 {
+    boundary = measure(random_turn(edit rng, 1_000_000))
+    found = search.simplest_match(boundary, tolerance)
+    if catalog.classify(boundary).fit is some(fit) {
+      expect catalog.entries[fit.at].name == Class.of_rotation(found.rotation()).name()
+      expect (fit.deviation - found.deviation).abs() < 1.1e-9
+    } else {
+      expect found.sigma > 99
+    }
+  }
+}
+
+// Rule 8, by true angles. Outside the allowance, another description of the class may be nearer.
+test "each class's allowance includes its edge, and nothing past it" (seed: u32) {
+  var rng = random.new(seed)
+  criterion = [Criterion.brandon, :palumbo, :fixed(0.000_001), :fixed(1.0)][rng.below(4)]
+  for at, entry in Catalog(criterion, 99).entries {
+    alone = Catalog { entries: [entry] }
+    planted = disguised(edit rng, classes[at].1)
+    allowance = criterion.in_model(F64(model.sigma(planted)))
+    expect alone.name_for(measure_away_from(edit rng, planted, allowance)) == classes[at].0
+
+    outside = measure_away_from(edit rng, planted, allowance + 2e-12)
+    if alone.classify(outside).fit is not none {
+      (a, b) = (edges_after([1.0, 0.0, 0.0, 0.0]), edges_after(outside.parts))
+      expect grain_model.deviation(a, b, planted) <= allowance + 1e-12
+    }
+  }
+}
+
+test "between Σ27a and Σ27b the nearer wins, and a dead heat goes to Σ27a however it's described" {
+  turn = each(model.cube_turns)
+  (weight_of_b, name) = each((0.999, "Σ27a"), (1.0, "Σ27a"), (1.001, "Σ27b"))
+  var sum = measure(model.multiply(turn, [5, 1, 1, 0])).parts
+  b = measure(model.multiply(turn, [7, 2, 1, 0])).parts
+  for at in 0..4 { sum[at] += weight_of_b * b[at] }
+  expect Catalog(:fixed(5.64), 29).name_for(Measured.from_quaternion(sum)) == name
+}
