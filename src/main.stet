@@ -2,7 +2,9 @@
 import big { Integer }
 import cli
 import io
+import ./catalog { Catalog, Criterion, MaxSigma }
 import ./crystal { Lattice }
+import ./grain_map { Boundary, GrainMap }
 import ./measured { Invalid, Measured, Unit }
 import ./quaternion { Quaternion }
 import ./report
@@ -17,6 +19,7 @@ data Options {
 type Command =
   | exact(w: Part, x: Part, y: Part, z: Part)  // describe a whole-number quaternion
   | near(Measurement)  // find the simplest exact match for a measured rotation
+  | map(file: cli.FileOrDash, Matching)  // classify every boundary of a measured grain map
 
 // An Integer's own reader would say that one with over 5,000 digits isn't a whole number.
 data Part { number: Integer }
@@ -39,6 +42,15 @@ data Measurement {
   tolerance: Tolerance,                    // how far the match may be from the rotation
 }
 
+type NamedCriterion = brandon | palumbo
+
+data Matching {
+  criterion: NamedCriterion?,  // allow each class 15°/√Σ, the default, or 15°/Σ^(5/6)
+  tolerance: Tolerance?,       // allow every class the same, in place of a criterion
+  max_sigma: MaxSigma = 29,    // count the classes up to this Σ
+  radians: Bool,               // the Euler angles are in radians
+}
+
 Options is cli.Cli { lattice as "-l --lattice", command as "COMMAND" }
 
 Measurement is cli.Cli {
@@ -47,6 +59,12 @@ Measurement is cli.Cli {
   quaternion as "--quaternion W X Y Z"
   euler as "--euler A1 A A2 B1 B B2"
   tolerance as "-t --tolerance DEGREES"
+}
+
+Matching is cli.Cli {
+  criterion as "--criterion"
+  tolerance as "-t --tolerance DEGREES"
+  max_sigma as "--max-sigma N"
 }
 
 fn Measurement.rotation(self) -> Measured {
@@ -81,6 +99,24 @@ fn direction<n>(parts: [F64; n]) -> [F64; n] {
   parts
 }
 
+fn Matching.catalog(self) -> Catalog {
+  criterion: Criterion = match (@criterion, @tolerance) {
+    (none | some(:brandon), none) => :brandon
+    (some(:palumbo), none) => :palumbo
+    (none, some(tolerance)) => :fixed(tolerance)
+    (some(_), some(_)) => fail cli.invalid("csl", "give --criterion or --tolerance, but not both")
+  }
+
+  Catalog(criterion, @max_sigma)
+}
+
+// Reads standard input if there's no path.
+fn read_boundaries(path: Path?, unit: Unit) -> List<Boundary> {
+  var map = GrainMap(unit)
+  io.reader_or_stdin(path).each_line(line => map.add_line(line))
+  map.boundaries()
+}
+
 fn run(options: Options) -> Text {
   match options.command {
     :exact(w, x, y, z) => {
@@ -93,11 +129,22 @@ fn run(options: Options) -> Text {
       found = search.simplest_match(rotation, measurement.tolerance)
       report.near(options.lattice, found, measurement.tolerance)
     }
+    :map(file, matching) => {
+      catalog = matching.catalog()
+      report.map(catalog, read_boundaries(file.path(), angle_unit(matching.radians)))
+    }
   }
 }
 
 fn main() -> u8 {
-  output = run(cli.read<Options>("csl")) catch e { return cli.report(e) }
+  output = run(cli.read<Options>("csl")) catch e {
+    return match e {
+      cli.Error(usage) => cli.report(usage)
+      io.Error(unreadable) => io.report(2, "csl: {unreadable}")
+      grain_map.Refusal(refusal) => io.report(2, "csl: {refusal}")
+    }
+  }
+
   io.write_stdout(output) catch e { return io.report(1, "csl: the output is incomplete: {e}") }
 
   0

@@ -1,5 +1,5 @@
 // These tests run the real main on a simulated machine.
-import server/scenarios { CommandResult, run_command }
+import server/scenarios { CommandResult, run_command, write_file }
 import ./model
 import ./printout
 
@@ -225,5 +225,187 @@ test "Euler angles out of range, and radians without them, are refused" with sce
     for rotation in ["--angle 1 --axis 1 0 0", "--quaternion 1 0 0 0"] {
       expect run_command("near -t 1 --radians {rotation}") == refusal("--radians needs --euler")
     }
+  })
+}
+
+test "a wafer's map is read from a file" with scenarios {
+  with_tool(() => {
+    map = """
+      # A silicon seed, its twin, the twin's twin, a subgrain and a stray grain
+      grain seed 35.20 42.70 18.40
+      grain twin 89.95 65.32 20.90
+      grain twin2 189.18 119.02 116.80
+      grain sub 36.49 43.55 20.20
+      grain stray 201.50 77.30 310.90
+
+      boundary seed twin 120.5
+      boundary twin twin2 64
+      boundary seed twin2 12.25
+      boundary seed sub 30
+      boundary stray seed 41.7
+      boundary twin stray 8.3
+
+      """
+    expected = """
+      A\tB\tAngle\tClass\tDeviation
+      seed\ttwin\t59.691\tΣ3\t0.399
+      twin\ttwin2\t59.892\tΣ3\t0.302
+      seed\ttwin2\t39.090\tΣ9\t0.323
+      seed\tsub\t3.003\tΣ1\t3.003
+      stray\tseed\t57.678\tgeneral\t-
+      twin\tstray\t23.682\tgeneral\t-
+
+      """
+    write_file("wafer.txt", map)
+    expect run_command("map wafer.txt") == CommandResult { stdout: expected }
+  })
+}
+
+test "turns about a cube axis are matched up to the edges of Brandon's allowances" with scenarios {
+  with_tool(() => {
+    map = """
+      boundary o a\r
+      boundary o b\r
+      boundary o c\r
+      boundary o d\r
+      boundary o e\r
+      boundary o f\r
+      boundary o O\r
+        # Turns about a cube axis, at the edges of Brandon's allowances\r
+      grain o 0 0 0\r
+      grain\ta\t15\t0\t0\r
+      grain b 15.001 0 0\r
+      grain c 0 30.17 0\r
+      grain d 0 30.16 0\r
+      grain e 0 0 -45\r
+      grain f 20 0 2.62\r
+      grain O 90 180 -360\r
+
+      """
+    expected = """
+      A\tB\tAngle\tClass\tDeviation
+      o\ta\t15.000\tΣ1\t15.000
+      o\tb\t15.001\tΣ25a\t1.259
+      o\tc\t30.170\tΣ5\t6.700
+      o\td\t30.160\tΣ17a\t2.088
+      o\te\t45.000\tΣ29a\t1.397
+      o\tf\t22.620\tΣ13a\t0.000
+      o\tO\t0.000\tΣ1\t0.000
+
+      """
+    expect run_command("map -", input: map) == CommandResult { stdout: expected }
+  })
+}
+
+test "a map can be in radians, with Palumbo's allowances and a higher cap on Σ" with scenarios {
+  with_tool(() => {
+    map = """
+      grain 1 0.61436 0.74526 0.32114
+      grain 2 1.58231 1.18161 0.45207
+      grain 3 1.58305 1.18301 0.45491
+      grain 4 5.45693 0.55689 1.30243
+      grain 5 1.09837 0.94712 0.28903
+      grain 6 0.69206 0.93609 0.26907
+      boundary 1 2
+      boundary 1 3
+      boundary 1 4
+      boundary 4 1
+      boundary 1 5
+      boundary 1 6
+
+      """
+    expected = """
+      A\tB\tAngle\tClass\tDeviation
+      1\t2\t55.544\tΣ3\t5.900
+      1\t3\t55.397\tgeneral\t-
+      1\t4\t49.751\tΣ39b\t0.500
+      4\t1\t49.751\tΣ39b\t0.500
+      1\t5\t28.910\tΣ13b\t1.200
+      1\t6\t11.421\tΣ1\t11.421
+
+      """
+    expect run_command("map - --radians --criterion palumbo --max-sigma 49", input: map)
+      == CommandResult { stdout: expected }
+  })
+}
+
+test "a map can have one tolerance for every class" with scenarios {
+  with_tool(() => {
+    map = """
+      grain a 10 20 30
+      grain b 10 20 68
+      grain b' 10 20 158
+      grain c 10 20 33
+      boundary a b 0.1
+      boundary b' a 0.35
+      boundary a b 4e-2
+      boundary a c 3.45
+      boundary b b' 0.06
+
+      """
+    expected = """
+      A\tB\tAngle\tClass\tDeviation
+      a\tb\t38.000\tΣ5\t1.130
+      b'\ta\t38.000\tΣ5\t1.130
+      a\tb\t38.000\tΣ5\t1.130
+      a\tc\t3.000\tgeneral\t-
+      b\tb'\t0.000\tΣ1\t0.000
+
+      """
+    expect run_command("map - -t 2 --lattice fcc", input: map) == CommandResult { stdout: expected }
+  })
+}
+
+fn map_refusal(message: Str) -> CommandResult {
+  CommandResult { exit_code: 2, stderr: "csl: {message}\n" }
+}
+
+test "a map that's faulty, empty or unreadable is refused" with scenarios {
+  with_tool(() => {
+    grains = "grain a 0 0 0\ngrain b 10 20 30\n"
+    expect run_command(
+      "map -",
+      input: "# Grain B isn't defined\n{grains}\nboundary a b\nboundary a B\n",
+    ) == map_refusal("line 6: grain B isn't defined")
+    expect run_command("map -", input: "{grains}boundary a b 2.5\nboundary b a\n")
+      == map_refusal("line 4: either every boundary has a length, or none does")
+    expect run_command(
+      "map - --radians",
+      input: "grain a 0 0 6.28319\ngrain b 35.2 42.7 18.4\nboundary a b\n",
+    ) == map_refusal("line 2: an angle must be a number from -6.3 to 6.3 radians")
+    expect run_command("map -", input: grains) == map_refusal("the map has no boundaries")
+    expect run_command("map missing.txt") == map_refusal(`"missing.txt": no such file or folder`)
+  })
+}
+
+test "a map's options are checked" with scenarios {
+  with_tool(() => {
+    map = "grain a 0 0 0\ngrain b 10 20 30\nboundary a b"
+    for options in ["--max-sigma 1", "--max-sigma 98", "--max-sigma 99", "-t 0.000001", "-t 180"] {
+      expect run_command("map - {options}", input: map).exit_code == 0
+    }
+
+    expect run_command("map - --criterion brandon -l bcc", input: map)
+      == run_command("map -", input: map)
+    for (options, message) in [
+      ("--max-sigma 0", "--max-sigma: must be from 1 to 99"),
+      ("--max-sigma 100", "--max-sigma: must be from 1 to 99"),
+      ("-t 0", "--tolerance: must be from 0.000001 to 180 degrees"),
+      ("--tolerance 180.1", "--tolerance: must be from 0.000001 to 180 degrees"),
+      ("--criterion other", "--criterion has to be one of brandon, palumbo"),
+      ("--criterion brandon -t 2", "give --criterion or --tolerance, but not both"),
+    ] {
+      expect run_command("map - {options}", input: map) == refusal(message)
+    }
+  })
+}
+
+test "the cap on Σ is 29 unless it's given" with scenarios {
+  with_tool(() => {
+    // This is Σ31a, 17.897° about [1 1 1].
+    map = "grain a 0 54.7356 45\ngrain b 17.897 54.7356 45\nboundary a b"
+    expect run_command("map - -t 0.1", input: map).stdout.lines()[1] == "a\tb\t17.897\tgeneral\t-"
+    expect run_command("map - -t 0.1 --max-sigma 31", input: map).stdout.lines()[1]
+      == "a\tb\t17.897\tΣ31a\t0.000"
   })
 }

@@ -2,8 +2,10 @@
 import big { Integer }
 import unicode
 import ./bicrystal { Bicrystal }
+import ./catalog { Catalog, Verdict }
 import ./class { Class }
 import ./crystal { Lattice }
+import ./grain_map { Boundary }
 import ./matrix { Matrix }
 import ./planes
 import ./quaternion { Quaternion }
@@ -38,6 +40,24 @@ pub proof fn sigmas_agree(lattice: Lattice, found: Match) {
 
   claim Class.of_rotation(rotation).sigma().value() == found.sigma
   claim Bicrystal(lattice, rotation).sigma().value() == found.sigma
+}
+
+pub fn map(catalog: Catalog, boundaries: [Boundary]) -> Text {
+  var text = "A\tB\tAngle\tClass\tDeviation\n"
+  for boundary in boundaries {
+    text.add(boundary_row(catalog, boundary, catalog.classify(boundary.rotation)))
+  }
+
+  text
+}
+
+fn boundary_row(catalog: Catalog, boundary: Boundary, verdict: Verdict) -> Text {
+  class = match verdict.fit {
+    some(fit) => "{catalog.entries[fit.at].name}\t{fit.deviation.to_fixed(3)}"
+    none => "general\t-"
+  }
+
+  "{boundary.a}\t{boundary.b}\t{verdict.angle.to_fixed(3)}\t{class}\n"
 }
 
 fn class_section(class: Class, pair: Bicrystal) -> Text {
