@@ -255,6 +255,13 @@ test "a wafer's map is read from a file" with scenarios {
       stray\tseed\t57.678\tgeneral\t-
       twin\tstray\t23.682\tgeneral\t-
 
+      Class\tCount\t% by count\t% by length
+      Σ1\t1\t16.7\t10.8
+      Σ3\t2\t33.3\t66.7
+      Σ9\t1\t16.7\t4.4
+      general\t2\t33.3\t18.1
+      special\t3\t50.0\t71.1
+
       """
     write_file("wafer.txt", map)
     expect run_command("map wafer.txt") == CommandResult { stdout: expected }
@@ -292,6 +299,16 @@ test "turns about a cube axis are matched up to the edges of Brandon's allowance
       o\tf\t22.620\tΣ13a\t0.000
       o\tO\t0.000\tΣ1\t0.000
 
+      Class\tCount\t% by count\t% by length
+      Σ1\t2\t28.6\t28.6
+      Σ5\t1\t14.3\t14.3
+      Σ13a\t1\t14.3\t14.3
+      Σ17a\t1\t14.3\t14.3
+      Σ25a\t1\t14.3\t14.3
+      Σ29a\t1\t14.3\t14.3
+      general\t0\t0.0\t0.0
+      special\t5\t71.4\t71.4
+
       """
     expect run_command("map -", input: map) == CommandResult { stdout: expected }
   })
@@ -323,6 +340,14 @@ test "a map can be in radians, with Palumbo's allowances and a higher cap on Σ"
       1\t5\t28.910\tΣ13b\t1.200
       1\t6\t11.421\tΣ1\t11.421
 
+      Class\tCount\t% by count\t% by length
+      Σ1\t1\t16.7\t16.7
+      Σ3\t1\t16.7\t16.7
+      Σ13b\t1\t16.7\t16.7
+      Σ39b\t2\t33.3\t33.3
+      general\t1\t16.7\t16.7
+      special\t4\t66.7\t66.7
+
       """
     expect run_command("map - --radians --criterion palumbo --max-sigma 49", input: map)
       == CommandResult { stdout: expected }
@@ -350,6 +375,12 @@ test "a map can have one tolerance for every class" with scenarios {
       a\tb\t38.000\tΣ5\t1.130
       a\tc\t3.000\tgeneral\t-
       b\tb'\t0.000\tΣ1\t0.000
+
+      Class\tCount\t% by count\t% by length
+      Σ1\t1\t20.0\t1.5
+      Σ5\t3\t60.0\t12.3
+      general\t1\t20.0\t86.3
+      special\t3\t60.0\t12.3
 
       """
     expect run_command("map - -t 2 --lattice fcc", input: map) == CommandResult { stdout: expected }

@@ -1,11 +1,14 @@
 // What the command prints.
 import big { Integer }
+import decimal
 import unicode
 import ./bicrystal { Bicrystal }
 import ./catalog { Catalog, Verdict }
+import ./census { Census, Classified, Row }
 import ./class { Class }
 import ./crystal { Lattice }
 import ./grain_map { Boundary }
+import ./length
 import ./matrix { Matrix }
 import ./planes
 import ./quaternion { Quaternion }
@@ -44,8 +47,17 @@ pub proof fn sigmas_agree(lattice: Lattice, found: Match) {
 
 pub fn map(catalog: Catalog, boundaries: [Boundary]) -> Text {
   var text = "A\tB\tAngle\tClass\tDeviation\n"
+  var classified = List<Classified>()
   for boundary in boundaries {
-    text.add(boundary_row(catalog, boundary, catalog.classify(boundary.rotation)))
+    verdict = catalog.classify(boundary.rotation)
+    text.add(boundary_row(catalog, boundary, verdict))
+    classified.push(Classified { class: verdict.fit?.at, length: boundary.length })
+  }
+
+  census = Census(catalog, classified)
+  text.add("\nClass\tCount\t% by count\t% by length\n")
+  for row in census.classes + [census.general, census.special] {
+    text.add(census_row(row, census.all))
   }
 
   text
@@ -58,6 +70,12 @@ fn boundary_row(catalog: Catalog, boundary: Boundary, verdict: Verdict) -> Text 
   }
 
   "{boundary.a}\t{boundary.b}\t{verdict.angle.to_fixed(3)}\t{class}\n"
+}
+
+fn census_row(row: Row, all: Row) -> Text {
+  by_count = length.share(Integer.from_int(row.count), Integer.from_int(all.count))
+  by_length = row.length.share_of(all.length)
+  "{row.name}\t{row.count}\t{decimal.text(by_count, 1)}\t{decimal.text(by_length, 1)}\n"
 }
 
 fn class_section(class: Class, pair: Bicrystal) -> Text {
