@@ -30,6 +30,14 @@ pub fn edges_of(angles: [F64; 3]) -> Edges {
   turned(turned(turned(start, 2, angles[0]), 0, angles[1]), 2, angles[2])
 }
 
+// Bunge's angles for a grain's edges. The first two aim its z edge, and the last is what remains.
+pub fn angles_of(edges: Edges) -> [F64; 3] {
+  [x, y, z] = edges[2]
+  (first, tilt) = (x.atan2(-y).to_degrees(), x.hypot(y).atan2(z).to_degrees())
+  aimed = edges_of([first, tilt, 0.0])
+  [first, tilt, dot(edges[0], aimed[1]).atan2(dot(edges[0], aimed[0])).to_degrees()]
+}
+
 // B's edges in A's axes.
 pub fn seen_from(a: Edges, b: Edges) -> Edges {
   arrays.map(b, edge => arrays.map(a, axis => dot(edge, axis)))
@@ -70,9 +78,9 @@ pub const cube_settings: List<Edges> = model.cube_turns
   .filter(turn => (turn[0], turn[1], turn[2], turn[3]) > (0, 0, 0, 0))
   .map(turn => arrays.map(edges_of_turn(turn), edge => arrays.map(edge, part => part.round())))
 
-// The same cube, with other edges called x, y and z.
-pub fn relabeled(edges: Edges, setting: Edges) -> Edges {
-  arrays.map(setting, along => {
+// Turns a cube by a rotation that's given in its own axes. A setting just relabels its edges.
+pub fn turned_by(edges: Edges, rotation: Edges) -> Edges {
+  arrays.map(rotation, along => {
     arrays.map([0, 1, 2], at => dot(along, [edges[0][at], edges[1][at], edges[2][at]]))
   })
 }
@@ -82,7 +90,7 @@ fn descriptions(a: Edges, b: Edges) -> List<Edges> {
   var views = List<Edges>()
   for of_a in cube_settings {
     for of_b in cube_settings {
-      (one, other) = (relabeled(a, of_a), relabeled(b, of_b))
+      (one, other) = (turned_by(a, of_a), turned_by(b, of_b))
       views.extend([seen_from(one, other), seen_from(other, one)])
     }
   }

@@ -1,7 +1,10 @@
 // These tests run the real main on a simulated machine.
+import random
 import server/scenarios { CommandResult, run_command, write_file }
+import ./grain_model { Edges, cube_settings, edges_of, random_angles, turned_by }
 import ./model
 import ./printout
+import ./samples
 
 fn with_tool(scene: fn()) { scenarios.run(main, autostart: false, scene) }
 
@@ -438,5 +441,60 @@ test "the cap on Σ is 29 unless it's given" with scenarios {
     expect run_command("map - -t 0.1", input: map).stdout.lines()[1] == "a\tb\t17.897\tgeneral\t-"
     expect run_command("map - -t 0.1 --max-sigma 31", input: map).stdout.lines()[1]
       == "a\tb\t17.897\tΣ31a\t0.000"
+  })
+}
+
+fn grain_line(name: Str, edges: Edges, unit: Unit) -> Text {
+  angles = grain_model.angles_of(edges)
+    .map(angle => "{if unit is :radians { angle.to_radians() } else { angle }}")
+  "grain {name} {angles.join(" ")}"
+}
+
+// The lines for one boundary in many turned samples, with its grains relabeled and in either order.
+fn disguised_lines(edit rng: random.Rng, boundary: Edges, unit: Unit) -> List<Text> {
+  var lines = List<Text>()
+  for at in 0..10 {
+    a = edges_of(if at == 0 { [0.0; 3] } else { random_angles(edit rng) })
+    for (name, edges) in [("a{at}", a), ("b{at}", turned_by(a, boundary))] {
+      lines.push(grain_line(name, turned_by(edges, cube_settings[rng.below(24)]), unit))
+    }
+
+    lines.extend(["boundary a{at} b{at}", "boundary b{at} a{at}"])
+  }
+
+  rng.shuffle(edit lines)
+  lines
+}
+
+// Rules 8 to 10, from the text that's typed, on both sides of the margin that README.md states.
+test "every description of a boundary gets the model's class, even at an allowance's edge" (
+  seed: u32,
+  unit: Unit,
+) with scenarios {
+  var rng = random.new(seed)
+  classes = model.named_classes(29)
+  planted = classes[rng.below(classes.size)].1
+  gap = [0.0, 2e-12, -rng.float(), rng.float()][rng.below(4)]
+  degrees = grain_model.brandon(F64(model.sigma(planted))) + gap
+  boundary = grain_model.edges_after(samples.measure_away_from(edit rng, planted, degrees).parts)
+  map = disguised_lines(edit rng, boundary, unit).join("\n")
+  answer = grain_model.classify(
+    edges_of([0.0; 3]),
+    boundary,
+    29,
+    sigma => grain_model.brandon(sigma) + 1e-12,
+  )
+  (class, deviation) =
+    answer.class.map(found => (found.0, found.1.to_fixed(3))) else ("general", "-")
+
+  with_tool(() => {
+    lines = run_command(
+      if unit is :radians { "map - --radians" } else { "map -" },
+      input: map,
+    ).stdout.lines()
+    expect lines[1..=20].all(
+      line => line.ends_with("\t{answer.angle.to_fixed(3)}\t{class}\t{deviation}")
+    )
+    expect lines[23] == "{class}\t20\t100.0\t100.0"
   })
 }
