@@ -32,6 +32,8 @@ pub type Entry {
 }
 
 fn Entry.new(class: Class, sigma: Int, criterion: Criterion) -> Entry {
+  claim result.sigma == sigma
+
   Entry {
     name: class.name(),
     sigma,
@@ -50,13 +52,26 @@ fn small_parts(rotation: Quaternion) -> [Int; 4] {
 
 // The entries are in order of Σ, and then of letter.
 pub type Catalog { pub readonly entries: List<Entry> }
+  claim rises_in_sigma(@entries)
+
+spec fn rises_in_sigma(entries: [Entry]) -> Bool {
+  every later in 0..entries.size {
+    every earlier in 0..later { entries[earlier].sigma <= entries[later].sigma }
+  }
+}
 
 pub fn Catalog.new(criterion: Criterion, max_sigma: MaxSigma) -> Catalog {
   var entries = List<Entry>()
   for sigma in 1..=max_sigma by 2 {
+    invariant rises_in_sigma(entries), every entry in entries { entry.sigma <= sigma }
+
     var classes = classes_with(sigma)
     classes.sort_with((one, other) => one.comes_before(other))
-    for class in classes { entries.push(Entry(class, sigma, criterion)) }
+    for class in classes {
+      invariant rises_in_sigma(entries), every entry in entries { entry.sigma <= sigma }
+
+      entries.push(Entry(class, sigma, criterion))
+    }
   }
 
   Catalog { entries }
@@ -68,13 +83,34 @@ pub data Verdict { angle: F64, fit: Fit? }
 // `at` is the class's position in the catalog.
 pub data Fit { at: Size, deviation: F64 }
 
+spec fn Entry.admits(self, smallest: Measured) -> Bool {
+  any parts in @descriptions { smallest.is_within(@allowance, parts) }
+}
+
+// A fit is within its class's allowance, and no class of lower Σ is within its own. There's no fit
+// only if no class is.
+spec fn Catalog.agrees_with(self, fit: Fit?, smallest: Measured) -> Bool {
+  match fit {
+    some(Fit { at, .. }) => at < @entries.size
+      and @entries[at].admits(smallest)
+      and every rival in @entries {
+        if rival.sigma < @entries[at].sigma { not rival.admits(smallest) }
+      }
+    none => every entry in @entries { not entry.admits(smallest) }
+  }
+}
+
 pub fn Catalog.classify(self, boundary: Measured) -> Verdict {
+  claim @agrees_with(result.fit, boundary.disorientation())
+
   smallest = boundary.disorientation()
   Verdict { angle: smallest.deviation([1, 0, 0, 0]), fit: @best_fit(smallest) }
 }
 
 // The lowest Σ wins, and then the nearest. A dead heat goes to the earlier letter, as in `near`.
 fn Catalog.best_fit(self, smallest: Measured) -> Fit? {
+  claim @agrees_with(result, smallest)
+
   var best: Fit? = none
   for at, entry in @entries {
     if best is some(fit) and @entries[fit.at].sigma < entry.sigma { break }

@@ -11,8 +11,23 @@ pub data Row { name: Text, count: Size, length: Length }
 pub data Census { classes: List<Row>, general: Row, special: Row, all: Row }
 
 pub fn Census.new(catalog: Catalog, boundaries: [Classified]) -> Census {
+  require every boundary in boundaries {
+    if boundary.class is some(at) { at < catalog.entries.size }
+  }
+
+  // Every boundary is counted once, in its own row.
+  claim result.classes.sum(row => row.count) + result.general.count == boundaries.size
+  claim result.general.count == boundaries.count(boundary => boundary.class is none)
+  claim every at, entry in catalog.entries {
+    count = boundaries.count(boundary => boundary.class == at)
+    count == 0 or any row in result.classes { row.name == entry.name and row.count == count }
+  }
+
   var classes = List<Row>()
   for at, entry in catalog.entries {
+    invariant classes.sum(row => row.count)
+      == boundaries.count(boundary => boundary.class is some(class) and class < at)
+
     members = boundaries.filter(boundary => boundary.class == at)
     if not members.is_empty() { classes.push(Row(entry.name, members)) }
   }

@@ -38,6 +38,10 @@ pub fn Length.share_of(self, whole: Length) -> Int {
 
 // In tenths of a percent, rounded half up.
 pub fn share(part: Integer, whole: Integer) -> Int {
+  claim if whole.value() > 0 and part.value() >= 0 {
+    (2 * result - 1) * whole.value() <= 2000 * part.value() < (2 * result + 1) * whole.value()
+  }
+
   tenths = part.mul_int(1000).div_rounded(whole, :half_up) else panic("a whole isn't zero")
   tenths.to_int() else panic("a part is at most the whole")
 }
