@@ -50,6 +50,11 @@ pub spec fn Quadruple.turns_less_than(self, other: Quadruple) -> Bool {
   @w * @w * other.norm() > other.w * other.w * @norm()
 }
 
+// Whether the turn from this rotation to `one` is smaller than the turn to `other`.
+pub spec fn Quadruple.is_nearer_to(self, one: Quadruple, other: Quadruple) -> Bool {
+  @dot(one) * @dot(one) * other.norm() > @dot(other) * @dot(other) * one.norm()
+}
+
 // The parts have no common factor just when some sum of their multiples is 1.
 pub spec fn Quadruple.is_in_lowest_terms(self) -> Bool {
   opaque

@@ -1,7 +1,7 @@
 // Removes the cube's symmetries from a rotation, by the method of H. Grimmer, Acta Cryst. A30, 685
 // (1974). Turning either crystal onto itself, or swapping the two, gives up to 24 × 24 × 2
 // rotations that describe one boundary.
-part proofs/boundary, proofs/boundary_sigma, proofs/symmetry
+part proofs/boundary, proofs/boundary_sigma, proofs/nearest, proofs/symmetry
 
 import big { Integer }
 import ./integers { scaling_keeps_order, shows_divides }
@@ -75,6 +75,24 @@ pub proof fn symmetries_keep_the_class(one: Quaternion, other: Quaternion) {
   class.equals_by_value(other_class)
 }
 
+// To find how far a boundary is from a class, it's enough to try two of the class's descriptions.
+pub proof fn two_descriptions_suffice(boundary: Quaternion, class: Quaternion, rival: Quaternion) {
+  require not boundary.is_zero(), not class.is_zero(), not rival.is_zero()
+  require is_same_boundary(class.value(), rival.value())
+  require disorientation(boundary) returns _, disorientation(rival) returns _
+  require disorientation(class) returns _, quarter_turned(disorientation(class)) returns _
+
+  spec center = disorientation(boundary).value()
+  spec standard = disorientation(class)
+
+  claim not center.is_nearer_to(rival.value(), standard.value())
+    or not center.is_nearer_to(rival.value(), quarter_turned(standard).value())
+
+  symmetries_keep_the_class(class, rival)
+  class_is_in_wedge(center, boundary.value())
+  class_or_flip_is_nearest(center, standard.value(), rival.value())
+}
+
 // Returns the one rotation that stands for all the descriptions of a boundary. It has the smallest
 // angle among them, has w > x ≥ y ≥ z ≥ 0, and is in lowest terms.
 pub fn disorientation(rotation: Quaternion) -> Quaternion {
@@ -141,6 +159,10 @@ fn remove_quarter_turn(take sorted: Quaternion) -> Quaternion {
 // The same boundary, described with 90° about [1 0 0] taken off.
 pub fn quarter_turned(rotation: Quaternion) -> Quaternion {
   claim result.value() == flipped(rotation.value())
+  claim is_same_boundary(rotation.value(), result.value()) by {
+    is_own_boundary(rotation.value())
+    flipping_keeps_boundary(rotation.value(), rotation.value())
+  }
 
   Quaternion { w, x, y, z } = rotation
   Quaternion { w: w.add(x), x: w.sub(x), y: y.add(z), z: y.sub(z) }
