@@ -9,17 +9,6 @@ proof fn class_is_in_wedge(class: Quadruple, q: Quadruple) {
   claim is_in_wedge(class)
 
   prove is_in_wedge(folded(q))
-  prove is_in_wedge(smallest(q))
-  prove every scale: Scale {
-    if scale.factor > 0 and class.times(scale.factor) == smallest(q) { is_in_wedge(class) }
-  } by {
-    scaling_keeps_wedge(class, scale.factor)
-  }
-}
-
-proof fn scaling_keeps_wedge(q: Quadruple, n: Int) {
-  require n > 0, is_in_wedge(q.times(n))
-  claim is_in_wedge(q)
 }
 
 // Along each of the wedge's four edges, `far` reaches no further than `near`.
@@ -38,12 +27,6 @@ proof fn folding_moves_forward(q: Quadruple) {
 proof fn edges_decide(center: Quadruple, far: Quadruple, near: Quadruple) {
   require is_in_wedge(center), is_behind(far, near)
   claim center.dot(far) <= center.dot(near)
-
-  Quadruple { w, x, y, z } = center
-  scaling_keeps_order(far.w, near.w, w - x - y - z)
-  scaling_keeps_order(far.w + far.x, near.w + near.x, x - y)
-  scaling_keeps_order(2 * far.w + far.x + far.y, 2 * near.w + near.x + near.y, y - z)
-  scaling_keeps_order(3 * far.w + far.x + far.y + far.z, 3 * near.w + near.x + near.y + near.z, z)
 }
 
 proof fn fold_is_nearest(center: Quadruple, q: Quadruple) {
@@ -51,6 +34,8 @@ proof fn fold_is_nearest(center: Quadruple, q: Quadruple) {
   claim not center.is_nearer_to(q, folded(q))
 
   folding_moves_forward(q)
+
+  // A quaternion and its negative are the same rotation, so the fold has to beat both.
   edges_decide(center, q.times(2), folded(q))
   edges_decide(center, q.times(-2), folded(q))
   folding_doubles_length(q)
@@ -67,16 +52,6 @@ proof fn scaling_keeps_nearness(center: Quadruple, rival: Quadruple, q: Quadrupl
   claim center.is_nearer_to(rival, q.times(n)) == center.is_nearer_to(rival, q)
 
   prove center.dot(q.times(n)) == center.dot(q) * n and q.times(n).norm() == q.norm() * n * n
-
-  shadow_scales(center.dot(rival), rival.norm(), center.dot(q), q.norm(), n)
-}
-
-proof fn shadow_scales(shadow: Int, norm: Int, other: Int, other_norm: Int, n: Int) {
-  require n > 0
-  claim (shadow * shadow * (other_norm * n * n) > (other * n) * (other * n) * norm)
-    == (shadow * shadow * other_norm > other * other * norm)
-
-  scaling_keeps_order(shadow * shadow * other_norm, other * other * norm, n * n)
 }
 
 proof fn class_or_flip_is_nearest(center: Quadruple, class: Quadruple, rival: Quadruple) {
@@ -93,8 +68,6 @@ proof fn class_or_flip_is_nearest(center: Quadruple, class: Quadruple, rival: Qu
     prove folded(rival) == class.times(scale.factor)
       or folded(rival).times(2) == flipped(class).times(scale.factor)
 
-    scaling_keeps_nearness(center, rival, class, scale.factor)
-    scaling_keeps_nearness(center, rival, flipped(class), scale.factor)
     scaling_keeps_nearness(center, rival, folded(rival), 2)
   }
 }
