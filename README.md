@@ -1,7 +1,8 @@
 # csl: shared sites between crystals
 
 `csl` finds the sites that two rotated cubic crystals have in common, which is their coincidence
-site lattice. It also names the simplest exact match near a measured boundary.
+site lattice. It also names the simplest exact match near a measured boundary, and classifies every
+boundary of a measured grain map.
 
 Build it with `stet release -o out/csl`.
 
@@ -60,7 +61,72 @@ The deviation is the angle of the turn from the measured rotation to the exact o
 the lowest Σ within the tolerance, and is the nearest if there are several. There's always a match,
 since Σ has no cap, so a large Σ means that the boundary isn't near a special one.
 
-The exit code is 0 for a report, 2 for a wrong command line and 1 if the output can't be written.
+`--euler` gives the rotation as two grains' Euler angles, A's three and then B's, as a map has them.
+The report is for the rotation from A to B, in A's axes.
+
+    $ out/csl near --euler 35.20 42.70 18.40 89.95 65.32 20.90 -t 2
+    Deviation:     0.398588863°, within the tolerance of 2°
+    Class:         Σ3, 60° about [1 1 1], quaternion 3 1 1 1
+
+## A grain map
+
+`csl map FILE` reads `grain NAME PHI1 PHI PHI2` and `boundary NAME NAME [LENGTH]` lines, in any
+order, from a file or from standard input if it's `-`. The output is tab-separated.
+
+    $ cat wafer.txt
+    # A silicon seed, its twin, the twin's twin, a subgrain and a stray grain
+    grain seed 35.20 42.70 18.40
+    grain twin 89.95 65.32 20.90
+    grain twin2 189.18 119.02 116.80
+    grain sub 36.49 43.55 20.20
+    grain stray 201.50 77.30 310.90
+
+    boundary seed twin 120.5
+    boundary twin twin2 64
+    boundary seed twin2 12.25
+    boundary seed sub 30
+    boundary stray seed 41.7
+    boundary twin stray 8.3
+
+    $ out/csl map wafer.txt
+    A	B	Angle	Class	Deviation
+    seed	twin	59.691	Σ3	0.399
+    twin	twin2	59.892	Σ3	0.302
+    seed	twin2	39.090	Σ9	0.323
+    seed	sub	3.003	Σ1	3.003
+    stray	seed	57.678	general	-
+    twin	stray	23.682	general	-
+
+    Class	Count	% by count	% by length
+    Σ1	1	16.7	10.8
+    Σ3	2	33.3	66.7
+    Σ9	1	16.7	4.4
+    general	2	33.3	18.1
+    special	3	50.0	71.1
+
+- **Lines.** Spaces or tabs separate the fields, and case matters in names. Blank lines, and those
+  that begin with `#`, are skipped. A pair of grains may repeat, and counts each time.
+- **Euler angles** are Bunge's: turns about z, the new x and then the new z. They're degrees from
+  -360 to 360, or with `--radians` from -6.3 to 6.3.
+- **Lengths** are decimals from 1e-12 to 1e12. Either every boundary has one, or each counts as 1.
+- **Each class has an allowance:** 15°/√Σ with `--criterion brandon`, the default, 15°/Σ^(5/6) with
+  `--criterion palumbo`, or the same for all with `--tolerance DEGREES`.
+- **The match** has the lowest Σ of the classes that are within their allowances, and then is the
+  nearest. Only classes up to `--max-sigma` count, which is from 1 to 99, and 29 by default. A
+  boundary with no match is `general`. `--lattice` changes nothing here.
+- **Angle** is the boundary's smallest turn, once the cube's symmetries are removed.
+- **`special`** is the subtotal of every match but Σ1. Percentages are of all the boundaries. They're
+  worked exactly, and then rounded half up.
+
+**The margin for floats** is 2 × 10⁻¹²°. Swapping a boundary's grains, giving either a
+cube-symmetric orientation or turning the whole sample can change its class only if it's that near
+to an allowance's edge, or is in a dead heat whose deviation is that near to rounding the other way
+at nine places.
+
+## Exit codes
+
+The exit code is 0 for a report, 2 for a wrong command line or a map that's faulty or unreadable,
+and 1 if the output can't be written. A map's faulty line is named by its number.
 
 ## How far to trust it
 
@@ -80,11 +146,17 @@ The exit code is 0 for a report, 2 for a wrong command line and 1 if the output 
 - A match has passed the program's check against the tolerance.
 - Of the rotations that pass that check and are in the cone that `near` searches, none has a lower Σ
   than the match, and none with the same Σ has a smaller computed deviation.
+- In a map, a matched class has passed the program's check against its allowance, and no listed
+  class of lower Σ passes its own. A boundary is general only if no listed class passes.
+- That check tries just two descriptions of each class. In exact arithmetic, no other description is
+  nearer to a boundary whose symmetries have been removed.
+- Given the boundaries' classes, each class that occurs has a row with its count, and so does
+  `general`. Those counts add up to the number of boundaries.
 
 **Where the proofs stop.** They're about the numbers, and not the text that's printed for them. They
 don't show that the command ends. The prover can't follow an arc tangent here, so it isn't proved
-that a deviation is the true angle, that the check against the tolerance is right, or that the cone
-has every rotation that passes it.
+that a deviation is the true angle, that the check against a tolerance or an allowance is right, or
+that the cone has every rotation that passes it.
 
 **Only tested:**
 - That the cone has every rotation within the tolerance, at the very edge of tolerances from
@@ -101,6 +173,11 @@ has every rotation that passes it.
 - Reading the command line, and printing the report with its angles, lengths and areas. Printed
   reports are read back and checked against a separate model, in all three lattices and with parts
   up to 1,000.
+- That a map lists every class up to its cap on Σ, in order, for each of the 99 caps.
+- A map's allowances, its angles and deviations, and that the nearest class of one Σ wins. They're
+  compared with a model that tries all 1,152 descriptions of every class, and with `near`.
+- The margin for floats, from typed Euler angles on both sides of an allowance's edge.
+- Euler angles, reading a map in any order, the `special` row, the percentages and the printed text.
 
 **Checked at run time:** a division that should be exact stops the program if it isn't, and so does
 an overflow of the 64-bit numbers that `near` searches with.
@@ -110,3 +187,6 @@ an overflow of the 64-bit numbers that `near` searches with.
 Ordinary input takes milliseconds. A quaternion of four 1,000-digit numbers takes about 2 seconds,
 and one of 5,000-digit numbers 2 or 3 minutes. The slowest search that we found takes half a minute,
 for a rotation that just misses Σ1 at the narrowest tolerance, 0.000001°.
+
+A map of 100,000 boundaries takes under a second, or 2 seconds with `--max-sigma 99`. One of a
+million takes about 12 seconds with that option, and 400 MB.
