@@ -115,7 +115,7 @@ order, from a file or from standard input if it's `-`. The output is tab-separat
   nearest. Only classes up to `--max-sigma` count, which is from 1 to 99, and 29 by default. A
   boundary with no match is `general`. `--lattice` changes nothing here.
 - **Angle** is the boundary's smallest turn, once the cube's symmetries are removed.
-- **`special`** is the subtotal of every match but Σ1. Percentages are of all the boundaries. They're
+- **`special`** is the subtotal of every match but Σ1. Percentages are of all the boundaries,
   worked exactly, and then rounded half up.
 
 **The margin for floats** is 2 × 10⁻¹²°. Swapping a boundary's grains, giving either a

@@ -2,7 +2,7 @@
 //
 // `near` searches afresh for each rotation. A map has thousands, and a cap on Σ, so its classes are
 // listed once.
-import arrays
+import big { Integer }
 import ./class { Class, classes_with }
 import ./measured { Measured }
 import ./quaternion { Quaternion }
@@ -46,9 +46,10 @@ fn Entry.new(class: Class, sigma: Int, criterion: Criterion) -> Entry {
 }
 
 fn small_parts(rotation: Quaternion) -> [Int; 4] {
-  Quaternion { w, x, y, z } = rotation
-  arrays.map([w, x, y, z], part => part.to_int() else panic("a counted class has small parts"))
+  [small(rotation.w), small(rotation.x), small(rotation.y), small(rotation.z)]
 }
+
+fn small(part: Integer) -> Int { part.to_int() else panic("a counted class has small parts") }
 
 // The entries are in order of Σ, and then of letter.
 pub type Catalog { pub readonly entries: List<Entry> }

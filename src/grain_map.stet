@@ -1,5 +1,4 @@
 // Reads a measured map of grains and the boundaries between them.
-import arrays
 import ./length { Length }
 import ./measured { Measured, Unit }
 
@@ -76,7 +75,11 @@ fn GrainMap.add_fields(edit self, line: [u8]) {
 }
 
 fn GrainMap.add_grain(edit self, name: Str, fields: [Str; 3]) {
-  angles = arrays.map(fields, field => field.to_float() else fail Fault.bad_angle(@unit))
+  var angles = [0.0; 3]
+  for at, field in fields {
+    angles[at] = field.to_float() else fail Fault.bad_angle(@unit)
+  }
+
   orientation = Measured.from_euler(angles, @unit) else fail Fault.bad_angle(@unit)
   if @grains.has(name) { fail Fault.second_definition(name) }
   @grains[name] = orientation

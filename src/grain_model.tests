@@ -1,6 +1,5 @@
 // A slow and plain model of grains, from the ticket's words. It turns a cube's edges one at a time,
 // where the program multiplies quaternions, and it calls none of the program's code.
-import arrays
 import random
 import ./model { Turn }
 
@@ -8,6 +7,10 @@ pub type Direction = [F64; 3]
 
 // A cube's x, y and z edges.
 pub type Edges = [Direction; 3]
+
+pub fn map_three<T, R>(items: [T; 3], f: fn(T) -> R) -> [R; 3] {
+  [f(items[0]), f(items[1]), f(items[2])]
+}
 
 fn dot(p: Direction, q: Direction) -> F64 { p[0] * q[0] + p[1] * q[1] + p[2] * q[2] }
 
@@ -40,7 +43,7 @@ pub fn angles_of(edges: Edges) -> [F64; 3] {
 
 // B's edges in A's axes.
 pub fn seen_from(a: Edges, b: Edges) -> Edges {
-  arrays.map(b, edge => arrays.map(a, axis => dot(edge, axis)))
+  map_three(b, edge => map_three(a, axis => dot(edge, axis)))
 }
 
 // Where a quaternion of length 1 takes the edges.
@@ -70,18 +73,24 @@ pub fn random_angles(edit rng: random.Rng) -> [F64; 3] {
 }
 
 fn edges_of_turn(turn: Turn) -> Edges {
-  edges_after(arrays.map(turn, part => F64(part) / model.length(turn)))
+  length = model.length(turn)
+  edges_after([
+    F64(turn[0]) / length,
+    F64(turn[1]) / length,
+    F64(turn[2]) / length,
+    F64(turn[3]) / length,
+  ])
 }
 
 // The 24 ways to set a cube on the axes.
 pub const cube_settings: List<Edges> = model.cube_turns
   .filter(turn => (turn[0], turn[1], turn[2], turn[3]) > (0, 0, 0, 0))
-  .map(turn => arrays.map(edges_of_turn(turn), edge => arrays.map(edge, part => part.round())))
+  .map(turn => map_three(edges_of_turn(turn), edge => map_three(edge, part => part.round())))
 
 // Turns a cube by a rotation that's given in its own axes. A setting just relabels its edges.
 pub fn turned_by(edges: Edges, rotation: Edges) -> Edges {
-  arrays.map(rotation, along => {
-    arrays.map([0, 1, 2], at => dot(along, [edges[0][at], edges[1][at], edges[2][at]]))
+  map_three(rotation, along => {
+    map_three([0, 1, 2], at => dot(along, [edges[0][at], edges[1][at], edges[2][at]]))
   })
 }
 

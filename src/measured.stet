@@ -1,6 +1,6 @@
 // A rotation that was measured, and so is known only roughly.
 
-import arrays
+import big { Integer }
 import ./quaternion { Quaternion }
 import ./symmetry
 
@@ -41,8 +41,9 @@ pub fn Measured.from_quaternion(parts: [F64; 4]) -> Measured {
 // Returns none if an angle is out of range.
 pub fn Measured.from_euler(angles: [F64; 3], unit: Unit) -> Measured? {
   if not angles.all(angle => angle.abs() <= unit.limit) { return none }
-  [first, tilt, last] = arrays.map(angles, angle => unit.in_radians(angle) / 2.0)
-  about_z(first).after(about_x(tilt)).after(about_z(last))
+  about_z(unit.in_radians(angles[0]))
+    .after(about_x(unit.in_radians(angles[1])))
+    .after(about_z(unit.in_radians(angles[2])))
 }
 
 fn Unit.in_radians(self, angle: F64) -> F64 {
@@ -52,15 +53,23 @@ fn Unit.in_radians(self, angle: F64) -> F64 {
   }
 }
 
-fn about_x(half: F64) -> Measured { Measured { parts: [half.cos(), half.sin(), 0.0, 0.0] } }
+fn about_x(radians: F64) -> Measured {
+  Measured { parts: [(radians / 2.0).cos(), (radians / 2.0).sin(), 0.0, 0.0] }
+}
 
-fn about_z(half: F64) -> Measured { Measured { parts: [half.cos(), 0.0, 0.0, half.sin()] } }
+fn about_z(radians: F64) -> Measured {
+  Measured { parts: [(radians / 2.0).cos(), 0.0, 0.0, (radians / 2.0).sin()] }
+}
 
 // The rotation from this orientation to another, in this one's axes. Its w isn't negative.
 pub fn Measured.turn_to(self, other: Measured) -> Measured {
   [w, x, y, z] = @parts
-  turn = Measured { parts: [w, -x, -y, -z] }.after(other)
-  if turn.parts[0] < 0.0 { Measured { parts: arrays.map(turn.parts, part => -part) } } else { turn }
+  var turn = Measured { parts: [w, -x, -y, -z] }.after(other)
+  if turn.parts[0] < 0.0 {
+    for edit part in turn.parts { part = -part }
+  }
+
+  turn
 }
 
 // Hamilton's product.
@@ -79,15 +88,23 @@ fn Measured.after(self, other: Measured) -> Measured {
 // The description of this boundary that has the smallest angle. The symmetries are removed exactly,
 // from whole numbers that keep far more of each part than `max_error` needs.
 pub fn Measured.disorientation(self) -> Measured {
-  [w, x, y, z] =
-    arrays.map(@parts, part => (part * 1e18).round().to_int() else panic("a part is at most 1"))
-  exact = symmetry.disorientation(Quaternion(w, x, y, z))
-  parts = arrays.map(
-    [exact.w, exact.x, exact.y, exact.z],
-    part => part.to_float() else panic("a part has about 18 digits"),
-  )
-  Measured.from_quaternion(parts) catch _ { panic("a disorientation is a rotation") }
+  [w, x, y, z] = @parts
+  exact = symmetry.disorientation(Quaternion(whole(w), whole(x), whole(y), whole(z)))
+  Measured.from_quaternion([
+    float(exact.w),
+    float(exact.x),
+    float(exact.y),
+    float(exact.z),
+  ]) catch _ {
+    panic("a disorientation is a rotation")
+  }
 }
+
+fn whole(part: F64) -> Int {
+  (part * 1e18).round().to_int() else panic("a part is at most 1")
+}
+
+fn float(part: Integer) -> F64 { part.to_float() else panic("a part has about 18 digits") }
 
 // Scales a vector to length 1. Returns none if it's zero.
 fn normalized<n>(parts: [F64; n]) -> [F64; n]? {

@@ -1,4 +1,3 @@
-import arrays
 import random
 import ./grain_model { edges_after, edges_of }
 
@@ -34,12 +33,17 @@ test "what isn't a rotation is refused" {
 test "the turn between two grains takes A's edges to B's, in A's axes" (seed: u32, unit: Unit) {
   var rng = random.new(seed)
   (a, b) = (grain_model.random_angles(edit rng), grain_model.random_angles(edit rng))
-  [from, to] = arrays.map([a, b], degrees => {
-    angles = arrays.map(degrees, angle => if unit is :radians { angle.to_radians() } else { angle })
+  grains = [a, b].map(degrees => {
+    angles = grain_model.map_three(degrees, angle => if unit is :radians {
+      angle.to_radians()
+    } else {
+      angle
+    })
+
     Measured.from_euler(angles, unit) else panic("the angles are in range")
   })
 
-  turn = from.turn_to(to).parts
+  turn = grains[0].turn_to(grains[1]).parts
   expected = grain_model.seen_from(edges_of(a), edges_of(b))
   expect turn[0] >= 0.0 and grain_model.degrees_between(edges_after(turn), expected) < max_error
 }
