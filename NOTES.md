@@ -17,6 +17,10 @@ None.
 9. Swapping a boundary's grains, giving either a cube-symmetric orientation, or turning the whole
    sample doesn't change its class, outside the margin for floats that README.md states.
 10. A map's class rows and `general` count every boundary exactly once, whatever the lines' order.
+11. Without `--planes`, the answer is that of `--planes 6`. The option changes nothing but the table
+    of planes.
+12. For the same rotation and lattice, a longer list of planes begins with the rows of a shorter
+    one, in the same order.
 
 ## Other rules
 - Silicon counts the sites of its face-centered lattice, and not the two atoms at each.
@@ -45,4 +49,7 @@ None.
 - The shared cell is primitive and right-handed, with its shortest vector first.
 - Miller indices are in lowest terms for every lattice, so fcc has (1 0 0) and not (2 0 0). Planes
   that are alike by symmetry are listed separately, and a plane's reverse isn't listed.
+- `--planes N` never cuts a tie, because of rule 5. Planes that tie with the Nth are listed too, as
+  they are with the sixth, so a table can have more than N rows, and more than 100.
+- Like `--lattice`, `--planes` may come before or after the command's name.
 - Lengths and areas are printed to three places, and a rotation's angle to four, or nine below 0.1°.
