@@ -2,7 +2,7 @@
 part proofs/planes
 
 import big { Integer }
-import ./cell { Cell, near_sites_are_short, reaches_by, reduced_sites_are_long }
+import ./cell { Cell, each_step_adds_length, reaches_by, reduced_sites_are_long }
 import ./crystal { Crystal }
 import ./integers {
   Multipliers, euclid, gcd_divides, quotient, scaling_keeps_order, small_gcd_is_euclid,
@@ -49,16 +49,11 @@ spec fn is_listed(planes: [Plane], area: Triple) -> Bool {
   }
 }
 
-const listed_count = 6
+pub type PlaneCount = Int where 1 <= it <= 100, "must be from 1 to 100"
 
-// How far to look along each edge of the reduced cell of areas. The planes a, b, b ± a and b ± 2a
-// are six, so a listed area has |v|² ≤ |b|² + 6|a|². The proof shows that no such plane is further
-// away than this. Listing more planes would need a new bound.
-const max_steps = 5
-
-// Returns the six densest planes and any that tie with the last of them, densest first.
-pub fn densest(cell: Cell) -> List<Plane> {
-  claim result.size >= 6 and is_densest_first(result)
+// Returns the `count` densest planes and any that tie with the last of them, densest first.
+pub fn densest(cell: Cell, count: PlaneCount) -> List<Plane> {
+  claim result.size >= count and is_densest_first(result)
   claim every plane in result {
     not plane.area.value().is_zero() and is_spanned(cell, plane.area.value())
   }
@@ -75,11 +70,10 @@ pub fn densest(cell: Cell) -> List<Plane> {
   }
 
   areas = cell_of_areas(cell)
-  planes = densest_first(nearby_planes(areas))
-  last = planes[listed_count - 1]
-  listed = as_dense_as(planes, last)
-  proof last_is_within_limit(planes, areas)
-  proof first_planes_are_kept(planes, listed_count)
+  planes = densest_first(enough_planes(areas, count))
+  last = planes[count - 1]
+  listed = at_most(planes, last.squared_area)
+  proof first_planes_are_kept(planes, count)
   proof dense_areas_are_listed(listed, areas, last.sparseness())
   listed
 }
@@ -95,21 +89,75 @@ fn cell_of_areas(cell: Cell) -> Cell {
   areas
 }
 
-fn nearby_planes(areas: Cell) -> List<Plane> {
-  claim has_candidates(result, areas) and are_reached(result, areas)
+// Returns every plane up to some area, which is raised until there are `count` of them. The planes
+// b ± a, b ± 2a and so on have areas just over b's, so the margin needn't pass count² times a's,
+// however long and thin the cell is.
+fn enough_planes(areas: Cell, count: PlaneCount) -> List<Plane> {
+  proved require areas.is_reduced()
+  claim result.size >= count and are_reached(result, areas)
+  claim every plane in result { has_candidates_up_to(result, areas, plane.sparseness()) }
+
+  var margin = areas.a.squared_length()
+  loop {
+    invariant margin.value() >= 0
+
+    planes = planes_within(areas, margin)
+    if planes.size >= count { return planes }
+    margin = margin.mul_int(2)
+  }
+}
+
+// Returns the planes whose squared area is at most `margin` more than that of b.
+fn planes_within(areas: Cell, margin: Integer) -> List<Plane> {
+  spec most = areas.b.value().squared_length() + margin.value()
+
+  proved require areas.is_reduced(), margin.value() >= 0
+
+  claim has_candidates_up_to(result, areas, most) and are_reached(result, areas)
+  claim every plane in result { plane.sparseness() <= most }
+
+  limit = areas.b.squared_length().add(margin)
+  reach = Reach {
+    a: max_steps(areas.a, areas.a.squared_length().add(margin)),
+    b: max_steps(areas.b, limit),
+    c: max_steps(areas.c, limit),
+  }
+
+  proof short_areas_are_in_range(areas, margin.value(), reach)
+  at_most(nearby_planes(areas, reach), limit)
+}
+
+// How many steps to take along each edge of the reduced cell of areas, in either direction.
+data Reach { a: Size, b: Size, c: Size }
+
+// How many steps along the edge fit in twice the given length. The other edges of a reduced cell
+// can't cancel more than half of them.
+fn max_steps(edge: Vector, squared_length: Integer) -> Size {
+  claim is_too_far(result + 1, edge.value(), squared_length.value())
+
+  (step, room) = (edge.squared_length(), squared_length.mul_int(4))
+  var steps = 0
+  while step.mul_int((steps + 1) * (steps + 1)).compare(room) <= 0 { steps += 1 }
+  steps
+}
+
+// Planes that tie in `comes_before` are listed in the order of these loops, whatever the reach.
+fn nearby_planes(areas: Cell, reach: Reach) -> List<Plane> {
+  claim has_candidates(result, areas, reach) and are_reached(result, areas)
 
   var planes = List<Plane>()
 
   // At each level, the invariant says that no candidate so far was passed over.
-  for i in -max_steps..=max_steps {
-    invariant has_candidates_before(planes, areas, i, -max_steps, -max_steps),
+  for i in -reach.a..=reach.a {
+    invariant has_candidates_before(planes, areas, reach, i, -reach.b, -reach.c),
       are_reached(planes, areas)
 
-    for j in -max_steps..=max_steps {
-      invariant has_candidates_before(planes, areas, i, j, -max_steps), are_reached(planes, areas)
+    for j in -reach.b..=reach.b {
+      invariant has_candidates_before(planes, areas, reach, i, j, -reach.c),
+        are_reached(planes, areas)
 
-      for k in -max_steps..=max_steps {
-        invariant has_candidates_before(planes, areas, i, j, k), are_reached(planes, areas)
+      for k in -reach.c..=reach.c {
+        invariant has_candidates_before(planes, areas, reach, i, j, k), are_reached(planes, areas)
 
         if plane_at(areas, i, j, k) is some(plane) { planes.push(plane) }
       }
@@ -141,10 +189,10 @@ fn densest_first(take planes: List<Plane>) -> List<Plane> {
   planes
 }
 
-fn as_dense_as(planes: [Plane], last: Plane) -> List<Plane> {
-  claim result == planes.filter(plane => plane.sparseness() <= last.sparseness())
+fn at_most(planes: [Plane], squared_area: Integer) -> List<Plane> {
+  claim identical(result, planes.filter(plane => plane.sparseness() <= squared_area.value()))
 
-  planes.filter(plane => plane.squared_area.compare(last.squared_area) <= 0)
+  planes.filter(plane => plane.squared_area.compare(squared_area) <= 0)
 }
 
 // The plane's own Σ: one in this many of a crystal's sites in the plane is shared. It's how many

@@ -7,7 +7,7 @@ import ./samples { AnyRotation, SmallRotation }
 test "a twin's densest plane is its mirror, where every site is shared" {
   (lattice, mirror) = each((Lattice.sc, "1 1 1"), (Lattice.fcc, "1 1 1"), (Lattice.bcc, "2 -1 -1"))
   pair = Bicrystal(lattice, Quaternion(3, 1, 1, 1))
-  plane = densest(pair.cell)[0]
+  plane = densest(pair.cell, 6)[0]
   expect "{pair.a.miller_indices(plane.area)}" == mirror
   expect [pair.a, pair.b].all(crystal => plane.sigma(crystal).to_int() == 1)
 }
@@ -15,7 +15,7 @@ test "a twin's densest plane is its mirror, where every site is shared" {
 test "where (1 0 0) meets (2 -1 2), a third of one's sites are all of the other's" {
   pair = Bicrystal(:sc, Quaternion(3, 1, 1, 1))
   plane = Plane(Vector(3, 0, 0))
-  expect densest(pair.cell).has(plane)
+  expect densest(pair.cell, 6).has(plane)
   expect pair.b.miller_indices(plane.area) == Vector(2, -1, 2)
   expect plane.sigma(pair.a).to_int() == 3
   expect plane.sigma(pair.b).to_int() == 1
@@ -34,10 +34,11 @@ fn small(number: Integer) -> Int { number.to_int() else panic("Σ is small") }
 test "counting a plane's sites one by one finds its fraction in each crystal" (
   lattice: Lattice,
   sample: SmallRotation,
+  count: PlaneCount,
   position: u8,
 ) {
   pair = Bicrystal(lattice, sample.quaternion())
-  planes = densest(pair.cell)
+  planes = densest(pair.cell, count)
   plane = planes[Int(position) % planes.size]
 
   // Seen from B, the other crystal is turned the opposite way.
@@ -62,9 +63,9 @@ fn shared_sites(lattice: Lattice, sample: SmallRotation, max_norm: Int) -> List<
     .sorted_by(site => model.norm(site))
 }
 
-// Finds the least area that two of the sites span in each plane, and keeps the six smallest with
-// their ties.
-fn smallest_areas(sites: [Point], max_product: Int) -> Set<Text> {
+// Finds the least area that two of the sites span in each plane, and keeps the `count` smallest
+// with their ties.
+fn smallest_areas(sites: [Point], max_product: Int, count: Int) -> Set<Text> {
   var least = Map<Point, Point>()
   for p in sites {
     for q in sites {
@@ -77,7 +78,7 @@ fn smallest_areas(sites: [Point], max_product: Int) -> Set<Text> {
     }
   }
 
-  limit = least.values().map(area => model.norm(area)).sorted()[5]
+  limit = least.values().map(area => model.norm(area)).sorted()[count - 1]
   Set.of(
     least.values()
       .filter(area => model.norm(area) <= limit)
@@ -85,18 +86,22 @@ fn smallest_areas(sites: [Point], max_product: Int) -> Set<Text> {
   )
 }
 
+// Trying every pair is slow for longer lists.
+type FewPlanes = Int where 1 <= it <= 12
+
 test "agrees with trying every pair of nearby shared sites" (
   lattice: Lattice,
   sample: SmallRotation,
+  count: FewPlanes,
 ) {
-  planes = densest(Bicrystal(lattice, sample.quaternion()).cell)
+  planes = densest(Bicrystal(lattice, sample.quaternion()).cell, count)
   squared_area = small(planes[planes.size - 1].area.squared_length())
 
   // A plane's two shortest sites are 60° to 120° apart, which bounds the product of their norms.
   max_product = 4 * squared_area / 3
   shortest = shared_sites(lattice, sample, max_product.isqrt())[0]
   sites = shared_sites(lattice, sample, max_product / model.norm(shortest))
-  expected = smallest_areas(sites, max_product)
+  expected = smallest_areas(sites, max_product, count)
   expect planes.size == expected.size and planes.all(plane => expected.has("{plane.area}"))
   for at in 1..planes.size {
     expect planes[at].area.squared_length().compare(planes[at - 1].area.squared_length()) >= 0
@@ -105,13 +110,33 @@ test "agrees with trying every pair of nearby shared sites" (
 
 test "a long, thin cell's planes are found however far apart their densities are" {
   // The mirror plane of this half turn is a thousand times as dense as any other.
-  planes = densest(Bicrystal(:sc, Quaternion(0, 1_000_003, 777_777, 123_457)).cell)
+  count = each(1, 6, 100)
+  planes = densest(Bicrystal(:sc, Quaternion(0, 1_000_003, 777_777, 123_457)).cell, count)
   expect planes[0].area == Vector(1_000_003, 777_777, 123_457)
-  expect planes.size >= listed_count
+  expect planes.size >= count
 }
 
 test "Σ25a has eight planes, since four tie for fifth place" {
-  planes = densest(Bicrystal(:sc, Quaternion(0, 3, 0, 4)).cell)
+  planes = densest(Bicrystal(:sc, Quaternion(0, 3, 0, 4)).cell, 6)
   expect planes.map(plane => "{plane.area.squared_length()}").join(" ")
     == "25 25 50 50 125 125 125 125"
+}
+
+test "a tie is never cut, so a cube's planes come in whole families" {
+  cell = Bicrystal(:sc, Quaternion(1, 0, 0, 0)).cell
+  expect [1, 3, 4, 9, 10, 13, 14, 85, 86, 100].map(count => densest(cell, count).size)
+    == [3, 3, 9, 9, 13, 13, 25, 85, 109, 109]
+}
+
+// Rule 12.
+test "every list begins the longest one, and stops at the end of its last tie" (
+  lattice: Lattice,
+  sample: AnyRotation,
+  count: PlaneCount,
+) {
+  cell = Bicrystal(lattice, sample.quaternion()).cell
+  longest = densest(cell, 100)
+  last_tie = longest.find_last_where(plane => plane.squared_area == longest[count - 1].squared_area)
+    else panic("a plane ties with itself")
+  expect densest(cell, count) == longest[..=last_tie]
 }

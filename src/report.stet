@@ -108,7 +108,7 @@ fn planes_section(pair: Bicrystal) -> Text {
   var rows: List<List<Text>> = [
     ["in A", "in B", "area per shared site", "A's sites shared", "B's sites shared"],
   ]
-  for plane in planes.densest(pair.cell) {
+  for plane in planes.densest(pair.cell, 6) {
     area = root_over(plane.squared_area, pair.a.lattice.units_per_edge.pow(2))
     rows.push([
       "({pair.a.miller_indices(plane.area)})",

@@ -56,10 +56,10 @@ spec fn is_candidate(areas: Cell, steps: Triple) -> Bool {
   steps.common_factor() == 1 and areas.site_at(steps).is_forward()
 }
 
-spec fn is_in_range(steps: Triple) -> Bool {
-  -max_steps <= steps.x <= max_steps
-    and -max_steps <= steps.y <= max_steps
-    and -max_steps <= steps.z <= max_steps
+spec fn is_in_range(steps: Triple, reach: Reach) -> Bool {
+  -reach.a <= steps.x <= reach.a
+    and -reach.b <= steps.y <= reach.b
+    and -reach.c <= steps.z <= reach.c
 }
 
 spec fn has_area(planes: [Plane], area: Triple) -> Bool {
@@ -67,9 +67,16 @@ spec fn has_area(planes: [Plane], area: Triple) -> Bool {
 }
 
 // Whether the planes have every candidate that the search meets before the steps i, j and k.
-spec fn has_candidates_before(planes: [Plane], areas: Cell, i: Int, j: Int, k: Int) -> Bool {
+spec fn has_candidates_before(
+  planes: [Plane],
+  areas: Cell,
+  reach: Reach,
+  i: Int,
+  j: Int,
+  k: Int,
+) -> Bool {
   every steps: Triple {
-    if is_in_range(steps)
+    if is_in_range(steps, reach)
         and (steps.x, steps.y, steps.z) < (i, j, k)
         and is_candidate(areas, steps) {
       has_area(planes, areas.site_at(steps))
@@ -77,9 +84,11 @@ spec fn has_candidates_before(planes: [Plane], areas: Cell, i: Int, j: Int, k: I
   }
 }
 
-spec fn has_candidates(planes: [Plane], areas: Cell) -> Bool {
+spec fn has_candidates(planes: [Plane], areas: Cell, reach: Reach) -> Bool {
   every steps: Triple {
-    if is_in_range(steps) and is_candidate(areas, steps) { has_area(planes, areas.site_at(steps)) }
+    if is_in_range(steps, reach) and is_candidate(areas, steps) {
+      has_area(planes, areas.site_at(steps))
+    }
   }
 }
 
@@ -89,97 +98,46 @@ spec fn are_reached(planes: [Plane], areas: Cell) -> Bool {
   }
 }
 
-// No listed plane has a squared area above this.
-spec fn limit(areas: Cell) -> Int {
-  areas.b.value().squared_length() + 6 * areas.a.value().squared_length()
-}
-
 proof fn reversing_steps(areas: Cell, steps: Triple) {
   claim areas.site_at(steps.times(-1)) == areas.site_at(steps).times(-1)
   claim areas.site_at(steps.times(-1)).squared_length() == areas.site_at(steps).squared_length()
 }
 
-proof fn site_is_not_zero(areas: Cell, steps: Triple) {
-  require areas.is_reduced(), not steps.is_zero()
-  claim not areas.site_at(steps).is_zero()
-
-  reduced_sites_are_long(areas, steps)
+// Whether this many steps along the edge are more than twice the length.
+spec fn is_too_far(steps: Int, edge: Triple, squared_length: Int) -> Bool {
+  edge.squared_length() * (steps * steps) > 4 * squared_length
 }
 
-// The six planes that set the limit: b - 2a to b + 2a, and a.
-spec fn known_steps(areas: Cell, n: Int) -> Triple {
-  steps = if n < 5 { Triple { x: n - 2, y: 1, z: 0 } } else { Triple { x: 1, y: 0, z: 0 } }
-  if areas.site_at(steps).is_forward() { steps } else { steps.times(-1) }
+proof fn steps_are_fewer(steps: Int, too_many: Int, edge: Triple, squared_length: Int) {
+  require too_many > 0,
+    is_too_far(too_many, edge, squared_length),
+    not is_too_far(steps, edge, squared_length)
+  claim -too_many < steps < too_many
+
+  scaling_keeps_order(too_many * too_many, steps * steps, edge.squared_length())
 }
 
-spec fn known_area(areas: Cell, n: Int) -> Triple {
-  opaque
-  areas.site_at(known_steps(areas, n))
-}
+proof fn short_areas_are_in_range(areas: Cell, margin: Int, reach: Reach) {
+  spec (a, b, c) = (areas.a.value(), areas.b.value(), areas.c.value())
+  spec most = b.squared_length() + margin
 
-proof fn known_area_is_found(planes: [Plane], areas: Cell, n: Int) {
-  require areas.is_reduced(), has_candidates(planes, areas), 0 <= n < 6
-  claim has_area(planes, known_area(areas, n)),
-    known_area(areas, n).squared_length() <= limit(areas)
+  require areas.is_reduced(), margin >= 0
+  require is_too_far(reach.a + 1, a, a.squared_length() + margin)
+  require is_too_far(reach.b + 1, b, most), is_too_far(reach.c + 1, c, most)
 
-  steps = known_steps(areas, n)
-  site_is_not_zero(areas, steps)
-  steps.factor_divides()
-  prove steps.common_factor() == 1
-  near_sites_are_short(areas, steps)
-}
-
-proof fn known_areas_differ(areas: Cell, m: Int, n: Int) {
-  require areas.is_reduced(), 0 <= m < n < 6
-  claim known_area(areas, m) != known_area(areas, n)
-
-  (p, q) = (known_steps(areas, m), known_steps(areas, n))
-  prove p != q
-  site_is_not_zero(areas, p.plus(q.times(-1)))
-  prove areas.site_at(p.plus(q.times(-1))) == areas.site_at(p).plus(areas.site_at(q).times(-1))
-}
-
-spec fn position(planes: [Plane], areas: Cell, n: Int) -> Int {
-  planes.find_where(plane => plane.area.value() == known_area(areas, n)) else -1
-}
-
-proof fn last_is_within_limit(planes: [Plane], areas: Cell) {
-  require areas.is_reduced(), has_candidates(planes, areas), is_densest_first(planes)
-  claim planes.size >= listed_count and planes[listed_count - 1].sparseness() <= limit(areas)
-
-  prove every n in 0..6 {
-    0 <= position(planes, areas, n) < planes.size
-      and planes[position(planes, areas, n)].area.value() == known_area(areas, n)
-      and known_area(areas, n).squared_length() <= limit(areas)
+  claim every steps: Triple {
+    if is_candidate(areas, steps) and areas.site_at(steps).squared_length() <= most {
+      is_in_range(steps, reach)
+    }
   } by {
-    known_area_is_found(planes, areas, n)
-  }
-
-  prove every n in 0..6 {
-    every m in 0..n { position(planes, areas, m) != position(planes, areas, n) }
-  } by {
-    known_areas_differ(areas, m, n)
-  }
-
-  // Six different positions can't all come before the sixth.
-  prove position(planes, areas, 0) >= 5
-    or position(planes, areas, 1) >= 5
-    or position(planes, areas, 2) >= 5
-    or position(planes, areas, 3) >= 5
-    or position(planes, areas, 4) >= 5
-    or position(planes, areas, 5) >= 5
-}
-
-proof fn short_area_is_in_range(areas: Cell, steps: Triple) {
-  require areas.is_reduced(), steps.common_factor() == 1, not steps.is_zero()
-  require areas.site_at(steps).squared_length() <= limit(areas)
-  claim is_in_range(steps)
-
-  // Along a alone, steps with no common factor are just 1 or -1.
-  if steps.y != 0 or steps.z != 0 {
     reduced_sites_are_long(areas, steps)
-    scaling_keeps_order(steps.squared_length() - 4, 24, areas.a.value().squared_length())
-    prove steps.x * steps.x <= 28, steps.y * steps.y <= 28, steps.z * steps.z <= 28
+    each_step_adds_length(areas, steps)
+
+    // Along a alone, steps with no common factor are just 1 or -1.
+    prove if steps.y == 0 and steps.z == 0 { steps.x * steps.x == 1 }
+    steps_are_fewer(steps.x, reach.a + 1, a, a.squared_length() + margin)
+    steps_are_fewer(steps.y, reach.b + 1, b, most)
+    steps_are_fewer(steps.z, reach.c + 1, c, most)
   }
 }
 
@@ -190,9 +148,7 @@ spec fn size_of(steps: Triple) -> Int {
 // The listed planes are the candidates whose squared area is at most `most`.
 spec fn has_candidates_up_to(listed: [Plane], areas: Cell, most: Int) -> Bool {
   every steps: Triple {
-    if is_in_range(steps)
-        and is_candidate(areas, steps)
-        and areas.site_at(steps).squared_length() <= most {
+    if is_candidate(areas, steps) and areas.site_at(steps).squared_length() <= most {
       has_area(listed, areas.site_at(steps))
     }
   }
@@ -200,16 +156,14 @@ spec fn has_candidates_up_to(listed: [Plane], areas: Cell, most: Int) -> Bool {
 
 // Takes common factors out of the steps, until they're a candidate's.
 proof fn multiple_is_listed(listed: [Plane], areas: Cell, most: Int, steps: Triple, n: Int) {
-  require areas.is_reduced(), has_candidates_up_to(listed, areas, most), most <= limit(areas)
+  require has_candidates_up_to(listed, areas, most)
   require areas.site_at(steps).is_forward(), areas.site_at(steps).squared_length() <= most
   claim is_listed(listed, areas.site_at(steps).times(n))
   decreases size_of(steps)
 
   factor = steps.common_factor()
   steps.factor_divides()
-  if factor == 1 {
-    short_area_is_in_range(areas, steps)
-  } else {
+  if factor != 1 {
     fewer = steps.divided_by(factor)
     prove factor > 1, fewer.times(factor) == steps
     combination_scales(areas.a.value(), areas.b.value(), areas.c.value(), fewer, factor)
@@ -228,7 +182,7 @@ proof fn multiple_is_larger(v: Triple, factor: Int, n: Int) {
 }
 
 proof fn dense_areas_are_listed(listed: [Plane], areas: Cell, most: Int) {
-  require areas.is_reduced(), has_candidates_up_to(listed, areas, most), most <= limit(areas)
+  require has_candidates_up_to(listed, areas, most)
   claim every area: Triple {
     if areas.reaches(area) and not area.is_zero() and area.squared_length() <= most {
       is_listed(listed, area)
@@ -251,8 +205,9 @@ proof fn dense_areas_are_listed(listed: [Plane], areas: Cell, most: Int) {
 
 proof fn first_planes_are_kept(planes: [Plane], count: Int) {
   spec most = planes[count - 1].sparseness()
+  spec kept = planes.filter(plane => plane.sparseness() <= most)
 
   require 0 < count <= planes.size, is_densest_first(planes)
 
-  claim planes.filter(plane => plane.sparseness() <= most).size >= count
+  claim kept.size >= count and is_densest_first(kept)
 }

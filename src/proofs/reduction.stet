@@ -146,12 +146,40 @@ pub proof fn reduced_sites_are_long(cell: Cell, steps: Triple) {
   bounds_follow(Triple { x: aa, y: bb, z: cc }, steps, length)
 }
 
-pub proof fn near_sites_are_short(cell: Cell, steps: Triple) {
-  require cell.is_reduced(), -2 <= steps.x <= 2, -1 <= steps.y <= 1, steps.z == 0
-  claim cell.site_at(steps).squared_length()
-    <= cell.b.value().squared_length() + 6 * cell.a.value().squared_length()
+// A site is at least half as long as its steps would be if the edges were perpendicular.
+pub proof fn each_step_adds_length(cell: Cell, steps: Triple) {
+  spec (aa, bb, cc) = (
+    cell.a.value().squared_length(),
+    cell.b.value().squared_length(),
+    cell.c.value().squared_length(),
+  )
+  spec (x, y, z) = (steps.x, steps.y, steps.z)
 
-  length_by_products(cell.a.value(), cell.b.value(), cell.c.value(), steps)
+  require cell.is_reduced()
+
+  claim 4 * cell.site_at(steps).squared_length() >= aa * (x * x) + bb * (y * y) + cc * (z * z)
+
+  length_is_at_least(cell.a.value(), cell.b.value(), cell.c.value(), steps)
+  steps_bound_follows(Triple { x: aa, y: bb, z: cc }, steps, cell.site_at(steps).squared_length())
+}
+
+// `squares` has the squared lengths of a, b and c.
+proof fn steps_bound_follows(squares: Triple, steps: Triple, length: Int) {
+  spec (x, y, z) = (steps.x, steps.y, steps.z)
+
+  require 0 < squares.x <= squares.y <= squares.z
+  require length
+    >= squares.x * least_length(steps)
+      + (squares.y - squares.x) * least_length_without_a(steps)
+      + (squares.z - squares.y) * (z * z)
+
+  claim 4 * length >= squares.x * (x * x) + squares.y * (y * y) + squares.z * (z * z)
+
+  least_length_grows(steps)
+  prove y * y + z * z <= 4 * least_length_without_a(steps)
+  scaling_keeps_order(steps.squared_length(), 4 * least_length(steps), squares.x)
+  scaling_keeps_order(y * y + z * z, 4 * least_length_without_a(steps), squares.y - squares.x)
+  scaling_keeps_order(z * z, 4 * (z * z), squares.z - squares.y)
 }
 
 proof fn reversing_keeps_reduced(a: Triple, b: Triple, c: Triple) {
