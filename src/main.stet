@@ -6,13 +6,18 @@ import ./catalog { Catalog, Criterion, MaxSigma }
 import ./crystal { Lattice }
 import ./grain_map { Boundary, GrainMap }
 import ./measured { Invalid, Measured, Unit }
+import ./planes { PlaneCount }
 import ./quaternion { Quaternion }
 import ./report
 import ./search { Tolerance }
 
+const default_plane_count = 6
+
 // Finds the sites that two rotated cubic crystals share.
 data Options {
   lattice: Lattice = :sc,  // simple, body-centered or face-centered cubic; silicon is fcc
+  // for exact and near, list the N densest planes and any ties (1 to 100, 6 by default)
+  planes: PlaneCount?,
   command: Command,
 }
 
@@ -51,7 +56,11 @@ data Matching {
   radians: Bool,               // the Euler angles are in radians
 }
 
-Options is cli.Cli { lattice as "-l --lattice", command as "COMMAND" }
+Options is cli.Cli {
+  lattice as "-l --lattice"
+  planes as "--planes N"
+  command as "COMMAND"
+}
 
 Measurement is cli.Cli {
   angle as "--angle DEGREES"
@@ -118,18 +127,23 @@ fn read_boundaries(path: Path?, unit: Unit) -> List<Boundary> {
 }
 
 fn run(options: Options) -> Text {
+  plane_count = options.planes else default_plane_count
   match options.command {
     :exact(w, x, y, z) => {
       rotation = Quaternion { w: w.number, x: x.number, y: y.number, z: z.number }
       if rotation.is_zero() { fail cli.invalid("csl", Invalid.zero_quaternion.message) }
-      report.exact(options.lattice, rotation)
+      report.exact(options.lattice, rotation, plane_count)
     }
     :near(measurement) => {
       rotation = measurement.rotation() catch Invalid(why) { fail cli.invalid("csl", why.message) }
       found = search.simplest_match(rotation, measurement.tolerance)
-      report.near(options.lattice, found, measurement.tolerance)
+      report.near(options.lattice, found, measurement.tolerance, plane_count)
     }
     :map(file, matching) => {
+      if options.planes is not none {
+        fail cli.invalid("csl", "--planes is only for exact and near")
+      }
+
       catalog = matching.catalog()
       report.map(catalog, read_boundaries(file.path(), angle_unit(matching.radians)))
     }

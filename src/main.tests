@@ -231,6 +231,240 @@ test "Euler angles out of range, and radians without them, are refused" with sce
   })
 }
 
+test "twelve planes reach (5 4 2) on silicon's Σ9" with scenarios {
+  with_tool(() => {
+    expected = """
+      Class:         Σ9, 38.9424° about [1 1 0], quaternion 4 1 1 0
+      Shared sites:  1/9
+
+      Rotation from crystal A to B: 38.9424° about [1 1 0], quaternion 4 1 1 0
+         8/9  1/9   4/9
+         1/9  8/9  -4/9
+        -4/9  4/9   7/9
+
+      Shared cell (face-centered cubic with edge a, coordinates in half cube edges)
+             in A       in B   length
+          [1 1 0]    [1 1 0]  0.707 a
+         [2 -3 1]   [1 -2 3]  1.871 a
+        [2 -1 -3]  [3 -2 -1]  1.871 a
+
+      Most densely shared planes
+             in A       in B  area per shared site  A's sites shared  B's sites shared
+         (1 -1 1)   (1 -1 5)              1.299 a²               1/3               all
+        (1 -1 -5)  (1 -1 -1)              1.299 a²               all               1/3
+        (2 -2 -1)   (2 -2 1)              1.500 a²               all               all
+         (1 -1 4)   (-1 1 4)              2.121 a²               all               all
+         (7 -7 1)   (5 -5 7)              2.487 a²               all               all
+        (5 -5 -7)  (7 -7 -1)              2.487 a²               all               all
+        (11 7 -1)   (11 7 1)              3.269 a²               all               all
+         (7 11 1)  (7 11 -1)              3.269 a²               all               all
+        (5 -5 11)  (-1 1 13)              3.269 a²               all               all
+        (1 -1 13)  (-5 5 11)              3.269 a²               all               all
+          (5 4 2)    (4 5 2)              3.354 a²               all               all
+         (4 5 -2)   (5 4 -2)              3.354 a²               all               all
+
+      """
+    expect run_command("exact 4 1 1 0 --lattice fcc --planes 12")
+      == CommandResult { stdout: expected }
+  })
+}
+
+test "one plane gets columns that are only as wide as it needs" with scenarios {
+  with_tool(() => {
+    expected = """
+      Class:         Σ3, 60° about [1 1 1], quaternion 3 1 1 1
+      Shared sites:  1/3
+
+      Rotation from crystal A to B: 60° about [1 1 1], quaternion 3 1 1 1
+         2/3  -1/3   2/3
+         2/3   2/3  -1/3
+        -1/3   2/3   2/3
+
+      Shared cell (face-centered cubic with edge a, coordinates in half cube edges)
+            in A      in B   length
+        [1 0 -1]  [1 -1 0]  0.707 a
+        [0 1 -1]  [1 0 -1]  0.707 a
+         [2 2 2]   [2 2 2]  1.732 a
+
+      Most densely shared planes
+           in A     in B  area per shared site  A's sites shared  B's sites shared
+        (1 1 1)  (1 1 1)              0.433 a²               all               all
+
+      """
+    expect run_command("exact 3 1 1 1 -l fcc --planes 1") == CommandResult { stdout: expected }
+  })
+}
+
+test "ten planes are listed for a class with no symmetry" with scenarios {
+  with_tool(() => {
+    expected = """
+      Class:         Σ95c, 45.1492° about [3 2 1], quaternion 9 3 2 1
+      Shared sites:  1/95
+
+      Rotation from crystal A to B: 45.1492° about [3 2 1], quaternion 9 3 2 1
+         85/95  -6/95   42/95
+         30/95  75/95  -50/95
+        -30/95  58/95   69/95
+
+      Shared cell (simple cubic with edge a, coordinates in cube edges)
+             in A       in B   length
+          [3 2 1]    [3 2 1]  3.742 a
+         [1 -4 2]  [-1 -2 4]  4.583 a
+        [3 -3 -4]   [3 -5 0]  5.831 a
+
+      Most densely shared planes
+                in A         in B  area per shared site  A's sites shared  B's sites shared
+          (8 -5 -14)  (10 -13 -4)             16.882 a²               all               all
+            (1 -3 3)   (-5 -3 21)             21.794 a²               1/5               all
+          (13 -20 1)   (5 -16 17)             23.875 a²               all               all
+           (22 10 9)   (20 12 11)             25.788 a²               all               all
+            (6 1 -1)    (30 -1 7)             30.822 a²               1/5               all
+          (17 25 -6)     (5 3 -2)             30.822 a²               all               1/5
+          (14 15 23)      (2 5 3)             30.822 a²               all               1/5
+          (3 10 -29)    (3 -2 -5)             30.822 a²               all               1/5
+            (9 30 8)   (15 28 -6)             32.326 a²               all               all
+        (21 -25 -13)  (15 -29 13)             35.143 a²               all               all
+
+      """
+    expect run_command("exact 9 3 2 1 --planes 10") == CommandResult { stdout: expected }
+  })
+}
+
+test "a measured angle and axis can have three planes" with scenarios {
+  with_tool(() => {
+    expected = """
+      Deviation:     0.695937053°, within the tolerance of 2°
+      Class:         Σ9, 38.9424° about [1 1 0], quaternion 4 1 1 0
+      Shared sites:  1/9
+
+      Rotation from crystal A to B: 38.9424° about [1 1 0], quaternion 4 1 1 0
+         8/9  1/9   4/9
+         1/9  8/9  -4/9
+        -4/9  4/9   7/9
+
+      Shared cell (face-centered cubic with edge a, coordinates in half cube edges)
+             in A       in B   length
+          [1 1 0]    [1 1 0]  0.707 a
+         [2 -3 1]   [1 -2 3]  1.871 a
+        [2 -1 -3]  [3 -2 -1]  1.871 a
+
+      Most densely shared planes
+             in A       in B  area per shared site  A's sites shared  B's sites shared
+         (1 -1 1)   (1 -1 5)              1.299 a²               1/3               all
+        (1 -1 -5)  (1 -1 -1)              1.299 a²               all               1/3
+        (2 -2 -1)   (2 -2 1)              1.500 a²               all               all
+
+      """
+    expect run_command("near --angle 38.5 --axis 1 1 0.02 -t 2 -l fcc --planes 3")
+      == CommandResult { stdout: expected }
+  })
+}
+
+test "a measured quaternion can have nine planes" with scenarios {
+  with_tool(() => {
+    expected = """
+      Deviation:     0.162041598°, within the tolerance of 1°
+      Class:         Σ7, 38.2132° about [1 1 1], quaternion 5 1 1 1
+      Shared sites:  1/7
+
+      Rotation from crystal A to B: 38.2132° about [1 1 1], quaternion 5 1 1 1
+         6/7  -2/7   3/7
+         3/7   6/7  -2/7
+        -2/7   3/7   6/7
+
+      Shared cell (body-centered cubic with edge a, coordinates in half cube edges)
+             in A       in B   length
+          [1 1 1]    [1 1 1]  0.866 a
+         [3 -3 1]   [1 -3 3]  2.179 a
+        [3 -1 -3]  [3 -3 -1]  2.179 a
+
+      Most densely shared planes
+             in A       in B  area per shared site  A's sites shared  B's sites shared
+        (3 -2 -1)   (2 -3 1)              1.871 a²               all               all
+         (2 1 -3)  (3 -1 -2)              1.871 a²               all               all
+         (1 -3 2)  (-1 -2 3)              1.871 a²               all               all
+        (5 -1 -4)  (5 -4 -1)              3.240 a²               all               all
+         (4 -5 1)   (1 -5 4)              3.240 a²               all               all
+         (1 4 -5)   (4 1 -5)              3.240 a²               all               all
+          (6 3 5)    (5 3 6)              4.183 a²               all               all
+          (5 6 3)    (6 5 3)              4.183 a²               all               all
+          (3 5 6)    (3 6 5)              4.183 a²               all               all
+
+      """
+    expect run_command("near --quaternion 0.945 0.189 0.19 0.188 -t 1 -l bcc --planes 9")
+      == CommandResult { stdout: expected }
+  })
+}
+
+// A report's other sections, and its table of planes with the padding left out.
+fn split_at_planes(report: Str) -> (Text, List<Text>) {
+  (others, some(planes)) = report.cut_text("Most densely shared planes\n") else panic("no planes")
+  (others, planes.lines().map(line => line.words().list().join(" ")))
+}
+
+// Rules 11 and 12.
+test "--planes changes only where the table ends, however the rotation is given" with scenarios {
+  rotation = each(
+    "exact 7 -2 5 3",
+    "near --angle 38.5 --axis 1 1 0.02 -t 2",
+    "near --quaternion 0.945 0.189 0.19 0.188 -t 1",
+    "near --euler 35.20 42.70 18.40 89.95 65.32 20.90 -t 2",
+    "near --euler 0.6 0.7 0.3 1.6 1.2 0.5 --radians -t 0.1",
+  )
+  command = "{rotation} -l {each(Lattice.all).name}"
+  with_tool(() => {
+    plain = run_command(command)
+    expect run_command("{command} --planes 6") == plain
+    expect run_command("--planes 6 {command}") == plain
+
+    (plain_others, _) = split_at_planes(plain.stdout)
+    var shorter = List<Text>()
+    for count in [1, 2, 6, 7, 31, 100] {
+      (others, lines) = split_at_planes(run_command("{command} --planes {count}").stdout)
+      expect others == plain_others
+      expect lines[1..].size >= count and lines.first_items(shorter.size) == shorter
+      shorter = lines
+    }
+  })
+}
+
+test "--planes is refused unless it's a whole number from 1 to 100" with scenarios {
+  with_tool(() => {
+    for command in ["exact 3 1 1 1", "near --angle 60 --axis 1 1 1 -t 1"] {
+      for count in ["0", "-1", "101"] {
+        expect run_command("{command} --planes {count}")
+          == refusal("--planes: must be from 1 to 100")
+      }
+
+      for count in ["2.5", "1e1", "six", ""] {
+        expect run_command("{command} --planes={count}") == refusal("--planes has to be an integer")
+      }
+
+      // This is 6 more than 2⁶⁴.
+      expect run_command("{command} --planes 18446744073709551622")
+        == refusal("--planes is out of range")
+      expect run_command("{command} --planes") == refusal("--planes needs a value after it: N")
+    }
+  })
+}
+
+test "a map refuses --planes, even for the usual six" with scenarios {
+  with_tool(() => {
+    for command in ["map - --planes 3", "map - --planes 6", "--planes 3 map -"] {
+      expect run_command(command, input: "grain a 0 0 0\ngrain b 3 0 0\nboundary a b\n")
+        == refusal("--planes is only for exact and near")
+    }
+  })
+}
+
+test "the help describes --planes" with scenarios {
+  with_tool(() => {
+    for command in ["", "exact", "near"] {
+      expect run_command("{command} --help").stdout.contains("--planes N")
+    }
+  })
+}
+
 test "a wafer's map is read from a file" with scenarios {
   with_tool(() => {
     map = """

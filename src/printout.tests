@@ -33,12 +33,12 @@ fn columns(line: Str) -> List<Str> {
   line.split_text("  ").map(column => column.trim()).filter(column => not column.is_empty())
 }
 
-pub fn expect_report_of(lattice: Lattice, rotation: Turn, report: Str) {
+pub fn expect_report_of(lattice: Lattice, rotation: Turn, report: Str, plane_count: Int = 6) {
   [class, matrix, cell, planes] = report.split_text("\n\n").list() else panic("not four sections")
   expect_class(rotation, class.lines())
   expect_matrix(rotation, matrix.lines())
   edges = expect_cell(lattice, rotation, cell.lines())
-  expect_planes(lattice, rotation, edges, planes.lines())
+  expect_planes(lattice, rotation, edges, plane_count, planes.lines())
 }
 
 // Rule 6. `measured` is a quaternion of length 1.
@@ -134,7 +134,7 @@ fn expect_cell(lattice: Lattice, rotation: Turn, lines: [Str]) -> [Point; 3] {
 }
 
 // Rule 5, and each plane's indices and fractions.
-fn expect_planes(lattice: Lattice, rotation: Turn, edges: [Point; 3], lines: [Str]) {
+fn expect_planes(lattice: Lattice, rotation: Turn, edges: [Point; 3], count: Int, lines: [Str]) {
   expect lines[0] == "Most densely shared planes"
   expect columns(lines[1])
     == ["in A", "in B", "area per shared site", "A's sites shared", "B's sites shared"]
@@ -144,7 +144,7 @@ fn expect_planes(lattice: Lattice, rotation: Turn, edges: [Point; 3], lines: [St
   units_per_face = F64(units_per_edge(lattice).pow(2))
   last = between(rows[rows.size - 1][2], "", " a²").to_float() else panic("not an area")
   nearby = model.plane_areas(edges[0], edges[1], edges[2], (last + 1.0) * units_per_face)
-  expected = nearby.filter(area => model.norm(area) <= model.norm(nearby[5]))
+  expected = nearby.filter(area => model.norm(area) <= model.norm(nearby[count - 1]))
   expect rows.size == expected.size
 
   for at, row in rows {

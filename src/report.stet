@@ -10,11 +10,11 @@ import ./crystal { Lattice }
 import ./grain_map { Boundary }
 import ./length
 import ./matrix { Matrix }
-import ./planes
+import ./planes { PlaneCount }
 import ./quaternion { Quaternion }
 import ./search { Match, Tolerance }
 
-pub fn exact(lattice: Lattice, rotation: Quaternion) -> Text {
+pub fn exact(lattice: Lattice, rotation: Quaternion, plane_count: PlaneCount) -> Text {
   require not rotation.is_zero()
 
   pair = Bicrystal(lattice, rotation)
@@ -22,15 +22,15 @@ pub fn exact(lattice: Lattice, rotation: Quaternion) -> Text {
     class_section(Class.of_rotation(rotation), pair),
     matrix_section(rotation, pair.b.axes),
     cell_section(pair),
-    planes_section(pair),
+    planes_section(pair, plane_count),
   ]
   sections.join("\n")
 }
 
-pub fn near(lattice: Lattice, found: Match, tolerance: Tolerance) -> Text {
+pub fn near(lattice: Lattice, found: Match, tolerance: Tolerance, plane_count: PlaneCount) -> Text {
   (deviation, limit) = (found.deviation.without_exponent(), tolerance.without_exponent())
   "Deviation:     {deviation}°, within the tolerance of {limit}°\n"
-    + exact(lattice, found.rotation())
+    + exact(lattice, found.rotation(), plane_count)
 }
 
 // The Σ that a match was chosen by is the one in its name and the one in its shared fraction.
@@ -104,11 +104,11 @@ fn cell_section(pair: Bicrystal) -> Text {
   section("Shared cell ({lattice.title} with edge a, coordinates in {lattice.unit})", rows)
 }
 
-fn planes_section(pair: Bicrystal) -> Text {
+fn planes_section(pair: Bicrystal, count: PlaneCount) -> Text {
   var rows: List<List<Text>> = [
     ["in A", "in B", "area per shared site", "A's sites shared", "B's sites shared"],
   ]
-  for plane in planes.densest(pair.cell, 6) {
+  for plane in planes.densest(pair.cell, count) {
     area = root_over(plane.squared_area, pair.a.lattice.units_per_edge.pow(2))
     rows.push([
       "({pair.a.miller_indices(plane.area)})",

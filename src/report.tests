@@ -3,13 +3,17 @@ import ./model { Turn }
 import ./printout
 import ./samples { MediumRotation }
 
-fn expect_true_report(lattice: Lattice, turn: Turn) {
-  report = exact(lattice, Quaternion(turn[0], turn[1], turn[2], turn[3]))
-  printout.expect_report_of(lattice, turn, report)
+fn expect_true_report(lattice: Lattice, turn: Turn, plane_count: PlaneCount) {
+  report = exact(lattice, Quaternion(turn[0], turn[1], turn[2], turn[3]), plane_count)
+  printout.expect_report_of(lattice, turn, report, plane_count)
 }
 
-test "a report that's read back obeys every rule" (lattice: Lattice, sample: MediumRotation) {
-  expect_true_report(lattice, sample.turn())
+test "a report that's read back obeys every rule" (
+  lattice: Lattice,
+  sample: MediumRotation,
+  plane_count: PlaneCount,
+) {
+  for count in [6, plane_count] { expect_true_report(lattice, sample.turn(), count) }
 }
 
 // Generated numbers lean toward small ones and the ends of their range.
@@ -17,7 +21,8 @@ test "a report of evenly drawn parts obeys every rule" (lattice: Lattice, seed: 
   var rng = random.new(seed), turn = [0; 4]
   largest = [10, 100, 1000][rng.below(3)]
   for edit part in turn { part = rng.below(2 * largest + 1) - largest }
-  if model.norm(turn) > 0 { expect_true_report(lattice, turn) }
+  if model.norm(turn) == 0 { return }
+  for count in [6, 1 + rng.below(100)] { expect_true_report(lattice, turn, count) }
 }
 
 test "the reports of special rotations obey every rule" {
@@ -34,5 +39,6 @@ test "the reports of special rotations obey every rule" {
       [2000, 0, 1, 0],      // an angle under 0.1°
       [0, 999, -778, 123],  // one plane that's far denser than the rest
     ),
+    each(1, 6, 100),
   )
 }

@@ -17,6 +17,11 @@ w=$(seq -s '' 100 266) x=$(seq -s '' 301 467) y=$(seq -s '' 500 3 998) z=$(seq -
 expect_line "$(sed -n 1p first)"
 expect_line "$(sed -n 2p first)"
 
+# The longest list of planes begins with the usual one, apart from its padding.
+"$PROGRAM" exact "$w" "$x" "$y" "$z" --lattice fcc --planes 100 > out
+[ "$(grep -c 'a²' out)" -ge 100 ]
+[ "$(head -n "$(wc -l < first)" out | tr -s ' ')" = "$(tr -s ' ' < first)" ]
+
 # The narrowest tolerance.
 "$PROGRAM" near --angle 33.3 --axis 0.3 -0.77 0.21 --tolerance 0.000001 > out
 expect_line 'Shared sites:  1/2933279801'
