@@ -1,5 +1,5 @@
 // The planes in which shared sites lie most densely. A boundary along one of them fits well.
-part proofs/planes
+part proofs/planes, proofs/plane_order
 
 import big { Integer }
 import ./cell { Cell, each_step_adds_length, reaches_by, reduced_sites_are_long }
@@ -19,6 +19,8 @@ fn Plane.new(take area: Vector) -> Plane { Plane { squared_area: area.squared_le
 
 // The order of Vector.comes_before. It multiplies nothing, so a proof knows that each call returns.
 fn Plane.comes_before(self, other: Plane) -> Bool {
+  claim result == (rank(@area.value()) < rank(other.area.value()))
+
   (@squared_area.compare(other.squared_area), @area.compare_by_axes(other.area)) < (0, (0, 0))
 }
 
@@ -69,13 +71,31 @@ pub fn densest(cell: Cell, count: PlaneCount) -> List<Plane> {
     }
   }
 
+  // Only ties make the list longer than was asked for, and its order doesn't depend on the count.
+  claim every plane in result { plane.sparseness() <= result[count - 1].sparseness() }
+  claim is_start_of_order(result, cell_of_areas(cell))
+
   areas = cell_of_areas(cell)
   planes = densest_first(enough_planes(areas, count))
   last = planes[count - 1]
   listed = at_most(planes, last.squared_area)
   proof first_planes_are_kept(planes, count)
+  proof first_planes_start_order(planes, areas, last.sparseness())
   proof dense_areas_are_listed(listed, areas, last.sparseness())
   listed
+}
+
+// A longer list begins with the planes of a shorter one, in the same order.
+pub proof fn longer_list_begins_with_shorter(cell: Cell, few: PlaneCount, many: PlaneCount) {
+  require few <= many
+  require densest(cell, few) returns _, densest(cell, many) returns _, cell_of_areas(cell) returns _
+
+  claim densest(cell, few).size <= densest(cell, many).size
+  claim every at, plane in densest(cell, few) {
+    plane.area.value() == densest(cell, many)[at].area.value()
+  }
+
+  shorter_is_start(densest(cell, few), densest(cell, many), cell_of_areas(cell), few)
 }
 
 // The areas are a lattice too: the reciprocal lattice, times the cell's volume.
@@ -95,6 +115,7 @@ fn cell_of_areas(cell: Cell) -> Cell {
 fn enough_planes(areas: Cell, count: PlaneCount) -> List<Plane> {
   proved require areas.is_reduced()
   claim result.size >= count and are_reached(result, areas)
+  claim are_candidates(result, areas) and is_in_search_order(result, areas)
   claim every plane in result { has_candidates_up_to(result, areas, plane.sparseness()) }
 
   var margin = areas.a.squared_length()
@@ -115,6 +136,7 @@ fn planes_within(areas: Cell, margin: Integer) -> List<Plane> {
 
   claim has_candidates_up_to(result, areas, most) and are_reached(result, areas)
   claim every plane in result { plane.sparseness() <= most }
+  claim are_candidates(result, areas) and is_in_search_order(result, areas)
 
   limit = areas.b.squared_length().add(margin)
   reach = Reach {
@@ -144,6 +166,7 @@ fn max_steps(edge: Vector, squared_length: Integer) -> Size {
 // Planes that tie in `comes_before` are listed in the order of these loops, whatever the reach.
 fn nearby_planes(areas: Cell, reach: Reach) -> List<Plane> {
   claim has_candidates(result, areas, reach) and are_reached(result, areas)
+  claim are_candidates(result, areas) and is_in_search_order(result, areas)
 
   var planes = List<Plane>()
 
@@ -151,15 +174,21 @@ fn nearby_planes(areas: Cell, reach: Reach) -> List<Plane> {
   for i in -reach.a..=reach.a {
     invariant has_candidates_before(planes, areas, reach, i, -reach.b, -reach.c),
       are_reached(planes, areas)
+    invariant were_met_in_order(planes, areas, i, -reach.b, -reach.c)
 
     for j in -reach.b..=reach.b {
       invariant has_candidates_before(planes, areas, reach, i, j, -reach.c),
         are_reached(planes, areas)
+      invariant were_met_in_order(planes, areas, i, j, -reach.c)
 
       for k in -reach.c..=reach.c {
         invariant has_candidates_before(planes, areas, reach, i, j, k), are_reached(planes, areas)
+        invariant were_met_in_order(planes, areas, i, j, k)
 
-        if plane_at(areas, i, j, k) is some(plane) { planes.push(plane) }
+        if plane_at(areas, i, j, k) is some(plane) {
+          proof next_plane_is_in_order(planes, plane, areas, i, j, k)
+          planes.push(plane)
+        }
       }
     }
   }
@@ -184,8 +213,14 @@ fn plane_at(areas: Cell, i: Int, j: Int, k: Int) -> Plane? {
 
 fn densest_first(take planes: List<Plane>) -> List<Plane> {
   claim is_permutation(result, old planes) and is_densest_first(result)
+  claim every areas: Cell {
+    if is_in_search_order(old planes, areas) { is_in_order(result, areas) }
+  } by {
+    sorting_gives_order(result, old planes, areas)
+  }
 
   planes.sort_with((one, other) => one.comes_before(other))
+  prove is_stably_sorted(planes, old planes)
   planes
 }
 

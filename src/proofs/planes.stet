@@ -210,4 +210,9 @@ proof fn first_planes_are_kept(planes: [Plane], count: Int) {
   require 0 < count <= planes.size, is_densest_first(planes)
 
   claim kept.size >= count and is_densest_first(kept)
+  claim kept[count - 1].sparseness() == most
+
+  filter_join(planes[..count], planes[count..], plane => plane.sparseness() <= most)
+  filter_all(planes[..count], plane => plane.sparseness() <= most)
+  prove identical(planes[..count] + planes[count..], planes)
 }
