@@ -120,8 +120,6 @@ fn enough_planes(areas: Cell, count: PlaneCount) -> List<Plane> {
 
   var margin = areas.a.squared_length()
   loop {
-    invariant margin.value() >= 0
-
     planes = planes_within(areas, margin)
     if planes.size >= count { return planes }
     margin = margin.mul_int(2)
@@ -139,6 +137,9 @@ fn planes_within(areas: Cell, margin: Integer) -> List<Plane> {
   claim are_candidates(result, areas) and is_in_search_order(result, areas)
 
   limit = areas.b.squared_length().add(margin)
+
+  // Leaving a's line costs about b's length, so just the margin is left for steps along a. Using
+  // the whole limit there would take far too many steps in a thin cell.
   reach = Reach {
     a: max_steps(areas.a, areas.a.squared_length().add(margin)),
     b: max_steps(areas.b, limit),
@@ -170,7 +171,7 @@ fn nearby_planes(areas: Cell, reach: Reach) -> List<Plane> {
 
   var planes = List<Plane>()
 
-  // At each level, the invariant says that no candidate so far was passed over.
+  // At each level, the invariants say that no candidate so far was passed over or put out of order.
   for i in -reach.a..=reach.a {
     invariant has_candidates_before(planes, areas, reach, i, -reach.b, -reach.c),
       are_reached(planes, areas)
@@ -215,8 +216,6 @@ fn densest_first(take planes: List<Plane>) -> List<Plane> {
   claim is_permutation(result, old planes) and is_densest_first(result)
   claim every areas: Cell {
     if is_in_search_order(old planes, areas) { is_in_order(result, areas) }
-  } by {
-    sorting_gives_order(result, old planes, areas)
   }
 
   planes.sort_with((one, other) => one.comes_before(other))

@@ -58,11 +58,6 @@ spec fn were_met_in_order(planes: [Plane], areas: Cell, i: Int, j: Int, k: Int) 
   }
 }
 
-proof fn earlier_steps_are_met_before(areas: Cell, steps: Pair) {
-  require is_earlier(steps.p, steps.q)
-  claim is_met_before(areas, areas.site_at(steps.p), areas.site_at(steps.q))
-}
-
 proof fn next_plane_is_in_order(planes: [Plane], next: Plane, areas: Cell, i: Int, j: Int, k: Int) {
   spec q = Triple { x: i, y: j, z: k }
 
@@ -73,11 +68,7 @@ proof fn next_plane_is_in_order(planes: [Plane], next: Plane, areas: Cell, i: In
 
   prove every p: Triple {
     if is_earlier(p, q) { is_met_before(areas, areas.site_at(p), areas.site_at(q)) }
-  } by {
-    earlier_steps_are_met_before(areas, Pair { p, q })
   }
-
-  prove every plane in planes { is_met_before(areas, plane.area.value(), next.area.value()) }
 }
 
 spec fn is_stably_sorted(planes: [Plane], found: [Plane]) -> Bool {
@@ -88,11 +79,6 @@ spec fn is_stably_sorted(planes: [Plane], found: [Plane]) -> Bool {
           and appears_before(found, planes[earlier], planes[at]))
     }
   }
-}
-
-proof fn sorting_gives_order(planes: [Plane], found: [Plane], areas: Cell) {
-  require is_stably_sorted(planes, found), is_in_search_order(found, areas)
-  claim is_in_order(planes, areas)
 }
 
 // Whether the planes are the first of all the candidates, in order.

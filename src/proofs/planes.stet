@@ -113,8 +113,6 @@ proof fn steps_are_fewer(steps: Int, too_many: Int, edge: Triple, squared_length
     is_too_far(too_many, edge, squared_length),
     not is_too_far(steps, edge, squared_length)
   claim -too_many < steps < too_many
-
-  scaling_keeps_order(too_many * too_many, steps * steps, edge.squared_length())
 }
 
 proof fn short_areas_are_in_range(areas: Cell, margin: Int, reach: Reach) {
@@ -212,7 +210,6 @@ proof fn first_planes_are_kept(planes: [Plane], count: Int) {
   claim kept.size >= count and is_densest_first(kept)
   claim kept[count - 1].sparseness() == most
 
-  filter_join(planes[..count], planes[count..], plane => plane.sparseness() <= most)
   filter_all(planes[..count], plane => plane.sparseness() <= most)
   prove identical(planes[..count] + planes[count..], planes)
 }

@@ -177,9 +177,6 @@ proof fn steps_bound_follows(squares: Triple, steps: Triple, length: Int) {
 
   least_length_grows(steps)
   prove y * y + z * z <= 4 * least_length_without_a(steps)
-  scaling_keeps_order(steps.squared_length(), 4 * least_length(steps), squares.x)
-  scaling_keeps_order(y * y + z * z, 4 * least_length_without_a(steps), squares.y - squares.x)
-  scaling_keeps_order(z * z, 4 * (z * z), squares.z - squares.y)
 }
 
 proof fn reversing_keeps_reduced(a: Triple, b: Triple, c: Triple) {
