@@ -47,6 +47,16 @@ Give a whole-number quaternion `W X Y Z`, which is a turn about [X Y Z] by 2 ata
 - **Most densely shared planes** are the six with the least area per shared site, and any that tie
   with the sixth.
 
+`--planes N` asks `exact` or `near` for N planes in place of six, where N is from 1 to 100. Any that
+tie with the Nth are listed too, so the table can have more than N rows. A longer list begins with
+the rows of a shorter one, and the rest of the report stays the same. `map` refuses the option.
+
+    $ out/csl exact 3 1 1 1 --lattice fcc --planes 1
+    …
+    Most densely shared planes
+         in A     in B  area per shared site  A's sites shared  B's sites shared
+      (1 1 1)  (1 1 1)              0.433 a²               all               all
+
 ## A measured rotation
 
 Give an angle and an axis, or `--quaternion W X Y Z` in decimals, and a tolerance. Angles are in
@@ -141,8 +151,11 @@ and 1 if the output can't be written. A map's faulty line is named by its number
   cube axes, by swapping the crystals or by scaling the quaternion, and never otherwise. The
   class's quaternion describes the boundary that you entered, and no other description has a smaller
   angle.
-- No plane that's left out is as densely shared as one that's listed. The list has at least six
-  rows, densest first, and each row's area is spanned by two shared sites.
+- No plane that's left out is as densely shared as one that's listed. A list of N planes has at
+  least N rows, densest first, and any after the Nth tie with it. Each row's area is spanned by two
+  shared sites.
+- For the same rotation and lattice, a longer list of planes begins with those of a shorter one, in
+  the same order.
 - A match has passed the program's check against the tolerance.
 - Of the rotations that pass that check and are in the cone that `near` searches, none has a lower Σ
   than the match, and none with the same Σ has a smaller computed deviation.
@@ -168,7 +181,8 @@ that the cone has every rotation that passes it.
 - That quarter turns make up all 24 rotations of a cube.
 - Deviations, which are floats rounded to 0.000000001°, and which class wins a dead heat.
 - The letters in names, for every class up to Σ1400, and against 27 standard names.
-- That no plane is listed twice, and that the list stops at the sixth and its ties.
+- That no plane is listed twice.
+- That N is what `--planes` says, or six without it, and that it changes nothing but the planes.
 - Each plane's Miller indices and fractions, against counting sites and the textbook's areas.
 - Reading the command line, and printing the report with its angles, lengths and areas. Printed
   reports are read back and checked against a separate model, in all three lattices and with parts
@@ -184,9 +198,9 @@ an overflow of the 64-bit numbers that `near` searches with.
 
 ## Speed
 
-Ordinary input takes milliseconds. A quaternion of four 1,000-digit numbers takes about 2 seconds,
-and one of 5,000-digit numbers 2 or 3 minutes. The slowest search that we found takes half a minute,
-for a rotation that just misses Σ1 at the narrowest tolerance, 0.000001°.
+Ordinary input takes milliseconds, even with 100 planes. A quaternion of four 1,000-digit numbers
+takes about 2 seconds, and one of 5,000-digit numbers 2 or 3 minutes. The slowest search that we
+found takes half a minute, for a rotation that just misses Σ1 at the narrowest tolerance, 0.000001°.
 
 A map of 100,000 boundaries takes under a second, or 2 seconds with `--max-sigma 99`. One of a
 million takes about 12 seconds with that option, and 400 MB.
