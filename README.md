@@ -140,46 +140,49 @@ and 1 if the output can't be written. A map's faulty line is named by its number
 
 ## How far to trust it
 
-**Proved,** whenever the command gives an answer. For `exact`, the numbers can be of any size.
+**Proved,** whenever the command gives an answer.
+
+For an exact rotation of any size, whether you gave it or `near` found it:
 - The matrix is exactly the quaternion's rotation.
-- Every vector of the shared cell has whole-number coordinates in both crystals, and is a site of
-  both. Repeating the cell reaches every shared site, and no cell that does has shorter edges.
-- One site in Σ is shared: in each lattice, the cell has Σ times the volume of one site. The shared
-  fraction, the number in the class's name, the matrix's denominator and the Σ that `near` chooses
-  by are all the textbook's Σ, which is the odd part of W² + X² + Y² + Z² in lowest terms.
-- Two rotations get the same class if they differ only by quarter turns of either crystal about its
-  cube axes, by swapping the crystals or by scaling the quaternion, and never otherwise. The
-  class's quaternion describes the boundary that you entered, and no other description has a smaller
-  angle.
+- Every vector of the shared cell is a site of both crystals, with whole-number coordinates in each.
+  Repeating the cell reaches every shared site, and no cell that does has shorter edges.
+- One site in Σ is shared: the cell has Σ times the volume of one site. The class's Σ, the matrix's
+  denominator and the Σ that `near` chooses by are that same number. It's the textbook's Σ: the odd
+  part of W² + X² + Y² + Z², with the quaternion in lowest terms.
+- Two rotations get the same class quaternion if they differ only by quarter turns of either crystal
+  about its cube axes, or by swapping the crystals, and never otherwise. That quaternion is the
+  smallest turn that describes the boundary. To compare classes, use it and not the name: where a Σ
+  has more than 26 classes, they all have one name, such as Σ1301.
 - No plane that's left out is as densely shared as one that's listed. A list of N planes has at
-  least N rows, densest first, and any after the Nth tie with it. Each row's area is spanned by two
-  shared sites.
+  least N rows, densest first, and any after the Nth tie with it. Each row's area is that of a
+  parallelogram of shared sites.
 - For the same rotation and lattice, a longer list of planes begins with those of a shorter one, in
   the same order.
-- A match has passed the program's check against the tolerance.
-- Of the rotations that pass that check and are in the cone that `near` searches, none has a lower Σ
-  than the match, and none with the same Σ has a smaller computed deviation.
-- In a map, a matched class has passed the program's check against its allowance, and no listed
-  class of lower Σ passes its own. A boundary is general only if no listed class passes.
-- That check tries just two descriptions of each class. In exact arithmetic, no other description is
-  nearer to a boundary whose symmetries have been removed.
-- Given the boundaries' classes, each class that occurs has a row with its count, and so does
-  `general`. Those counts add up to the number of boundaries.
 
-**Where the proofs stop.** They're about the numbers, and not the text that's printed for them. They
-don't show that the command ends. The prover can't follow an arc tangent here, so it isn't proved
-that a deviation is the true angle, that the check against a tolerance or an allowance is right, or
-that the cone has every rotation that passes it.
+For a measured rotation, the proofs cover how a match is chosen. They rely on the program's own
+checks of what's "within" and what's "nearer", which use floats and aren't proved right:
+- `near`'s match is within the tolerance.
+- Nothing else within the tolerance has a lower Σ, or has the same Σ and is nearer. That's proved of
+  the region that `near` searches. That the region covers the whole tolerance is only tested.
+- A map's match is within its class's allowance, and no class of lower Σ is within its own. A
+  boundary is general only if no class is. That's proved of the program's list of classes. That the
+  list is right and complete is only tested.
+- A map's totals count each boundary once, in its class's row or in `general`. That each is counted
+  under the class that's printed beside it is only tested.
+
+**Where the proofs stop.** They're about the numbers. They don't cover reading your input, passing
+it to the proved code or printing the answers, and they don't show that the command ends.
 
 **Only tested:**
-- That the cone has every rotation within the tolerance, at the very edge of tolerances from
-  0.000001° to 180°. Over that range, whole searches are also compared with slower ones.
+- Turning an angle and an axis, a decimal quaternion or Euler angles into a rotation.
 - That the true angle decides what's within a tolerance, down to 2 × 10⁻¹²° from its edge.
-- That all the descriptions of a measurement get one class. The floats' error can still tell them
-  apart within 2 × 10⁻¹²° of the tolerance's edge, or in a dead heat whose deviation is that near to
-  rounding the other way.
+- Deviations, which are floats rounded to 0.000000001°, and which class wins a dead heat, where two
+  have the same Σ and the same deviation.
+- That `near` searches the whole tolerance, to its very edge, for tolerances from 0.000001° to 180°.
+  Over that range, whole searches are also compared with slower ones.
+- That all the descriptions of a measurement get one class, outside the margin for floats that's
+  given above. That margin applies to `near` too.
 - That quarter turns make up all 24 rotations of a cube.
-- Deviations, which are floats rounded to 0.000000001°, and which class wins a dead heat.
 - The letters in names, for every class up to Σ1400, and against 27 standard names.
 - That no plane is listed twice.
 - That N is what `--planes` says, or six without it, and that it changes nothing but the planes.
@@ -187,11 +190,12 @@ that the cone has every rotation that passes it.
 - Reading the command line, and printing the report with its angles, lengths and areas. Printed
   reports are read back and checked against a separate model, in all three lattices and with parts
   up to 1,000.
-- That a map lists every class up to its cap on Σ, in order, for each of the 99 caps.
-- A map's allowances, its angles and deviations, and that the nearest class of one Σ wins. They're
-  compared with a model that tries all 1,152 descriptions of every class, and with `near`.
-- The margin for floats, from typed Euler angles on both sides of an allowance's edge.
-- Euler angles, reading a map in any order, the `special` row, the percentages and the printed text.
+- That a map's list has every class up to `--max-sigma`, in order and with the right Σ.
+- A map's allowances, its angles and deviations, and that the nearest class of one Σ wins. A class
+  has up to 1,152 descriptions, and a map tries two. It's proved that a certain two are enough in
+  exact arithmetic, but not that the map uses those. So its answers are compared with a model that
+  tries them all, and with `near`.
+- Reading a map in any order, the `special` row, the percentages and the printed text.
 
 **Checked at run time:** a division that should be exact stops the program if it isn't, and so does
 an overflow of the 64-bit numbers that `near` searches with.
