@@ -732,3 +732,58 @@ test "every description of a boundary gets the model's class, even at an allowan
     expect lines[23] == "{class}\t20\t100.0\t100.0"
   })
 }
+
+fn warns_of_radians(run: CommandResult) -> Bool {
+  run.stderr.lines() is [warning] and warning.contains("--radians")
+}
+
+test "a twin's map in radians gets a warning without --radians, and its report" with scenarios {
+  with_tool(() => {
+    map = "grain a 0.61436 0.74526 0.32114\ngrain b 1.58231 1.18161 0.45207\nboundary a b\n"
+    expected = """
+      A\tB\tAngle\tClass\tDeviation
+      a\tb\t1.182\tΣ1\t1.182
+
+      Class\tCount\t% by count\t% by length
+      Σ1\t1\t100.0\t100.0
+      general\t0\t0.0\t0.0
+      special\t0\t0.0\t0.0
+
+      """
+    run = run_command("map -", input: map)
+    expect run.exit_code == 0 and run.stdout == expected and warns_of_radians(run)
+  })
+}
+
+test "a twin's Euler angles in radians get a warning without --radians, and their report"
+    with scenarios {
+  with_tool(() => {
+    expected = """
+      Deviation:     1.182327681°, within the tolerance of 6°
+      Class:         Σ1, 0°, quaternion 1 0 0 0
+      Shared sites:  all
+
+      Rotation from crystal A to B: 0°, quaternion 1 0 0 0
+        1  0  0
+        0  1  0
+        0  0  1
+
+      Shared cell (simple cubic with edge a, coordinates in cube edges)
+           in A     in B   length
+        [1 0 0]  [1 0 0]  1.000 a
+        [0 1 0]  [0 1 0]  1.000 a
+        [0 0 1]  [0 0 1]  1.000 a
+
+      Most densely shared planes
+           in A     in B  area per shared site  A's sites shared  B's sites shared
+        (1 0 0)  (1 0 0)              1.000 a²               all               all
+        (0 1 0)  (0 1 0)              1.000 a²               all               all
+        (0 0 1)  (0 0 1)              1.000 a²               all               all
+
+      """
+    run = run_command(
+      "near --euler 0.61436 0.74526 0.32114 1.58231 1.18161 0.45207 -t 6 --planes 1"
+    )
+    expect run.exit_code == 0 and run.stdout == expected and warns_of_radians(run)
+  })
+}
