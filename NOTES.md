@@ -37,6 +37,8 @@ None.
   to three places, so a printed deviation can be up to 0.0005° over its allowance.
 - Euler angles have the same ranges in `near --euler` as in a map. The range is checked on the
   nearest float, but a length's is checked exactly.
+- The warning about `--radians` also goes by the nearest floats, so 1e-999 counts as zero. It comes
+  after the report, even one that couldn't be written in full.
 - When `near --euler` is given exactly a half turn, W is 0, so the axis may point either way.
 - A number in a map may have a sign, an exponent, and digits on just one side of its point.
 - A map's lines are UTF-8, apart from comments, and a byte-order mark is skipped. A comment can't

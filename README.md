@@ -133,6 +133,15 @@ cube-symmetric orientation or turning the whole sample can change its class only
 to an allowance's edge, or is in a dead heat whose deviation is that near to rounding the other way
 at nine places.
 
+## If you forget `--radians`
+
+Radians that are read as degrees make every boundary look like Σ1. So without `--radians`, `map` and
+`near --euler` write one line of warning on standard error if every Euler angle is from -6.3 to 6.3,
+and at least one isn't zero. In a map, every grain counts, whether or not a boundary uses it.
+
+That's a guess, since the numbers can't settle their unit: angles that really are a few degrees get
+the warning too. The report and the exit code stay the same, and a refusal comes without it.
+
 ## Exit codes
 
 The exit code is 0 for a report, 2 for a wrong command line or a map that's faulty or unreadable,
@@ -195,6 +204,7 @@ it to the proved code or printing the answers, and they don't show that the comm
   has up to 1,152 descriptions, and a map tries two. It's proved that a certain two are enough in
   exact arithmetic, but not that the map uses those. So its answers are compared with a model that
   tries them all, and with `near`.
+- When the warning about `--radians` is given.
 - Reading a map in any order, the `special` row, the percentages and the printed text.
 
 **Checked at run time:** a division that should be exact stops the program if it isn't, and so does

@@ -48,6 +48,7 @@ pub type GrainMap {
   unit: Unit,
   line_count: Int = 0,
   grains: Map<Text, Measured> = Map(),
+  angles: List<F64> = [],  // Every grain's Euler angles, as they were typed.
   listed: List<Listed> = [],
 }
 
@@ -83,6 +84,7 @@ fn GrainMap.add_grain(edit self, name: Str, fields: [Str; 3]) {
   orientation = Measured.from_euler(angles, @unit) else fail Fault.bad_angle(@unit)
   if @grains.has(name) { fail Fault.second_definition(name) }
   @grains[name] = orientation
+  @angles.extend(angles)
 }
 
 fn GrainMap.add_boundary(edit self, a: Str, b: Str, take length: Length?) {
@@ -103,6 +105,8 @@ pub fn GrainMap.boundaries(self) -> List<Boundary> {
     Boundary { a, b, rotation, length: length else Length.one() }
   })
 }
+
+pub fn GrainMap.has_doubtful_unit(self) -> Bool { @unit.is_doubtful_for(@angles) }
 
 fn GrainMap.orientation(self, name: Str, line_number: Int) -> Measured {
   @grains.get(name) else fail Refusal.faulty_line(line_number, :unknown_grain(name))

@@ -91,6 +91,11 @@ fn Measurement.rotation(self) -> Measured {
   }
 }
 
+fn Measurement.has_doubtful_unit(self) -> Bool {
+  (a1, a, a2, b1, b, b2) = @euler else return false
+  angle_unit(@radians).is_doubtful_for([a1, a, a2, b1, b, b2])
+}
+
 fn angle_unit(is_radians: Bool) -> Unit {
   if is_radians { :radians } else { :degrees }
 }
@@ -119,25 +124,30 @@ fn Matching.catalog(self) -> Catalog {
   Catalog(criterion, @max_sigma)
 }
 
-// Reads standard input if there's no path.
-fn read_boundaries(path: Path?, unit: Unit) -> List<Boundary> {
+// Reads standard input if there's no path. It also returns whether the unit is doubtful.
+fn read_boundaries(path: Path?, unit: Unit) -> (List<Boundary>, Bool) {
   var map = GrainMap(unit)
   io.reader_or_stdin(path).each_line(line => map.add_line(line))
-  map.boundaries()
+  (map.boundaries(), map.has_doubtful_unit())
 }
 
-fn run(options: Options) -> Text {
+data Output { report: Text, has_doubtful_unit: Bool = false }
+
+fn run(options: Options) -> Output {
   plane_count = options.planes else default_plane_count
   match options.command {
     :exact(w, x, y, z) => {
       rotation = Quaternion { w: w.number, x: x.number, y: y.number, z: z.number }
       if rotation.is_zero() { fail cli.invalid("csl", Invalid.zero_quaternion.message) }
-      report.exact(options.lattice, rotation, plane_count)
+      Output { report: report.exact(options.lattice, rotation, plane_count) }
     }
     :near(measurement) => {
       rotation = measurement.rotation() catch Invalid(why) { fail cli.invalid("csl", why.message) }
       found = search.simplest_match(rotation, measurement.tolerance)
-      report.near(options.lattice, found, measurement.tolerance, plane_count)
+      Output {
+        report: report.near(options.lattice, found, measurement.tolerance, plane_count),
+        has_doubtful_unit: measurement.has_doubtful_unit(),
+      }
     }
     :map(file, matching) => {
       if options.planes is not none {
@@ -145,7 +155,8 @@ fn run(options: Options) -> Text {
       }
 
       catalog = matching.catalog()
-      report.map(catalog, read_boundaries(file.path(), angle_unit(matching.radians)))
+      (boundaries, has_doubtful_unit) = read_boundaries(file.path(), angle_unit(matching.radians))
+      Output { report: report.map(catalog, boundaries), has_doubtful_unit }
     }
   }
 }
@@ -159,7 +170,18 @@ fn main() -> u8 {
     }
   }
 
-  io.write_stdout(output) catch e { return io.report(1, "csl: the output is incomplete: {e}") }
+  code = print_report(output.report)
+
+  // This comes last, so that a long report doesn't scroll it away.
+  if output.has_doubtful_unit {
+    Log.line("csl: warning: these Euler angles look like radians. If they are, add --radians")
+  }
+
+  code
+}
+
+fn print_report(text: Str) -> u8 {
+  io.write_stdout(text) catch e { return io.report(1, "csl: the output is incomplete: {e}") }
 
   0
 }
