@@ -836,3 +836,15 @@ test "a refusal comes without the warning, and so does a rotation with no Euler 
     }
   })
 }
+
+fn carriage_return_refusal(line_number: Int) -> CommandResult {
+  map_refusal("line {line_number}: a carriage return must have a line feed straight after it")
+}
+
+test "a comment that ends in a carriage return can't hide the boundaries after it" with scenarios {
+  with_tool(() => {
+    first_scan = "grain a 0 0 0\ngrain b 36.87 0 0\r\ngrain c 1 0 0\nboundary a c\n"
+    expect run_command("map -", input: "{first_scan}# second scan\rboundary a b\rboundary a b\r")
+      == carriage_return_refusal(5)
+  })
+}
