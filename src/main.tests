@@ -848,3 +848,55 @@ test "a comment that ends in a carriage return can't hide the boundaries after i
       == carriage_return_refusal(5)
   })
 }
+
+// Counts lines by line feeds.
+fn line_of_bare_carriage_return(map: Str) -> Int? {
+  before = map.replace("\r\n", "\n")
+  at = try before.find('\r')
+  before.first_bytes(at).count("\n") + 1
+}
+
+table MapLine | text: Str {
+  boundary    | "boundary a b"
+  comment     | "# second scan"
+  blank       | " "
+  empty       | ""
+}
+
+table Ending | text: Str {
+  lf         | "\n"
+  crlf       | "\r\n"
+  cr         | "\r"
+}
+
+test "however its lines end, a map's report has every boundary, or the map is refused" (
+  lines: List<(MapLine, Ending)>,
+) with scenarios {
+  map = "grain a 0 0 0\ngrain b 36.87 0 0\r\nboundary a b\n"
+    + lines.map(((line, ending)) => "{line.text}{ending.text}").join("")
+  with_tool(() => {
+    run = run_command("map - --max-sigma 5", input: map)
+    if line_of_bare_carriage_return(map) is some(line_number) {
+      expect run == carriage_return_refusal(line_number)
+    } else {
+      count = map.count("boundary")
+      expect run.exit_code == 0 and run.stdout.count("a\tb\t36.870\tΣ5\t0.000\n") == count
+      expect run.stdout.ends_with("special\t{count}\t100.0\t100.0\n")
+    }
+  })
+}
+
+test "a carriage return is refused at every place in a map, unless a line feed follows it"
+    with scenarios {
+  map = "# scan\ngrain a 0 0 0\r\n\n\tgrain b 30 0 0 \ngrain c 1 2 3\nboundary a b 2\n# end"
+  at = each(0..=map.size)
+  changed = "{map.first_bytes(at)}\r{map.last_bytes(map.size - at)}"
+  with_tool(() => {
+    run = run_command("map - --max-sigma 1", input: changed)
+    if line_of_bare_carriage_return(changed) is some(line_number) {
+      expect run == carriage_return_refusal(line_number)
+    } else {
+      expect run.exit_code == 0 and run == run_command("map - --max-sigma 1", input: map)
+    }
+  })
+}
