@@ -21,6 +21,7 @@ None.
     of planes.
 12. For the same rotation and lattice, a longer list of planes begins with the rows of a shorter
     one, in the same order.
+13. A map that gets a report has every one of its boundaries in it.
 
 ## Other rules
 - Silicon counts the sites of its face-centered lattice, and not the two atoms at each.
@@ -44,7 +45,8 @@ None.
 - A map's lines are UTF-8, apart from comments, and a byte-order mark is skipped. A comment can't
   follow a grain or a boundary on its line.
 - If a map has several faulty lines, the first is named, except that unknown grains are looked for
-  last, once every line has been read.
+  last, once every line has been read. A stray carriage return is named before its line's other
+  faults.
 - The letter in a name such as Σ13b counts that Σ's classes by rising angle, and then by the axis
   of their quaternions. A Σ with one class, or more than 26, has no letter. The class's quaternion
   always identifies it.

@@ -116,6 +116,8 @@ order, from a file or from standard input if it's `-`. The output is tab-separat
 
 - **Lines.** Spaces or tabs separate the fields, and case matters in names. Blank lines, and those
   that begin with `#`, are skipped. A pair of grains may repeat, and counts each time.
+- **Line endings** are LF or CRLF, and may be mixed. A carriage return with no line feed straight
+  after it makes its line faulty, even in a comment. Lines are counted by their line feeds.
 - **Euler angles** are Bunge's: turns about z, the new x and then the new z. They're degrees from
   -360 to 360, or with `--radians` from -6.3 to 6.3.
 - **Lengths** are decimals from 1e-12 to 1e12. Either every boundary has one, or each counts as 1.
@@ -205,7 +207,8 @@ it to the proved code or printing the answers, and they don't show that the comm
   exact arithmetic, but not that the map uses those. So its answers are compared with a model that
   tries them all, and with `near`.
 - When the warning about `--radians` is given.
-- Reading a map in any order, the `special` row, the percentages and the printed text.
+- Reading a map in any order, and that no mix of line endings leaves a boundary out of its report.
+- A map's `special` row, its percentages and its printed text.
 
 **Checked at run time:** a division that should be exact stops the program if it isn't, and so does
 an overflow of the 64-bit numbers that `near` searches with.

@@ -9,6 +9,7 @@ pub data Boundary { a: Text, b: Text, rotation: Measured, length: Length }
 pub type Refusal = faulty_line(Int, Fault) | no_boundaries
 
 pub type Fault =
+  | bare_carriage_return
   | not_utf8
   | malformed
   | bad_angle(Unit)
@@ -29,6 +30,7 @@ pub Refusal is Shown {
 
 fn Fault.message(self) -> LogLine {
   match self {
+    :bare_carriage_return => "a carriage return must have a line feed straight after it"
     :not_utf8 => "the text isn't UTF-8"
     :malformed => "expected 'grain NAME PHI1 PHI PHI2' or 'boundary NAME NAME [LENGTH]'"
     :bad_angle(unit) => "an angle must be a number {unit.range}"
@@ -56,9 +58,13 @@ const separators = ascii_set(" \t")
 
 pub fn GrainMap.new(unit: Unit) -> GrainMap { GrainMap { unit } }
 
-// Takes the next line, without its ending.
+// Takes the next line, without its LF or CRLF.
 pub fn GrainMap.add_line(edit self, line: [u8]) {
   @line_count += 1
+
+  // Comments are checked too, since what looks like the next line would be part of the comment.
+  if line.has('\r') { fail Refusal.faulty_line(@line_count, :bare_carriage_return) }
+
   content = line.trim_chars(separators)
   if content.is_empty() or content.starts_with("#") { return }
   @add_fields(content) catch Fault(fault) { fail Refusal.faulty_line(@line_count, fault) }
