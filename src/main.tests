@@ -900,3 +900,15 @@ test "a carriage return is refused at every place in a map, unless a line feed f
     }
   })
 }
+
+test "an axis or Euler angles that are short of numbers get the blame" with scenarios {
+  with_tool(() => {
+    for axis in ["1,1,1", "1 1"] {
+      expect run_command("near --angle 60 --axis {axis} -t 2")
+        == refusal("--axis takes 3 numbers, with spaces between them: U V W")
+    }
+
+    expect run_command("near --euler 35.20 -42.70 18.40 89.95 65.32 -t 2")
+      == refusal("--euler takes 6 numbers, with spaces between them: A1 A A2 B1 B B2")
+  })
+}
