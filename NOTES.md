@@ -55,5 +55,7 @@ None.
   that are alike by symmetry are listed separately, and a plane's reverse isn't listed.
 - `--planes N` never cuts a tie, because of rule 5. Planes that tie with the Nth are listed too, as
   they are with the sixth, so a table can have more than N rows, and more than 100.
+- An option of `near` that's short of numbers is named ahead of any other fault in the command line,
+  and is refused even if it's given again in full. To `exact` and `map` it's just an unknown option.
 - Like `--lattice`, `--planes` may come before or after the command's name.
 - Lengths and areas are printed to three places, and a rotation's angle to four, or nine below 0.1°.

@@ -147,7 +147,8 @@ the warning too. The report and the exit code stay the same, and a refusal comes
 ## Exit codes
 
 The exit code is 0 for a report, 2 for a wrong command line or a map that's faulty or unreadable,
-and 1 if the output can't be written. A map's faulty line is named by its number.
+and 1 if the output can't be written. A map's faulty line is named by its number. If `--axis`,
+`--quaternion` or `--euler` is followed by too few numbers, the refusal says what that option takes.
 
 ## How far to trust it
 

@@ -76,6 +76,41 @@ Matching is cli.Cli {
   max_sigma as "--max-sigma N"
 }
 
+// The options of a Measurement that take several numbers.
+table NumberList | option: LogLine | count: Size | values: LogLine {
+  axis           | "--axis"        | 3           | "U V W"
+  quaternion     | "--quaternion"  | 4           | "W X Y Z"
+  euler          | "--euler"       | 6           | "A1 A A2 B1 B B2"
+}
+
+// The parser fills an option that's short of numbers from the arguments after it, and then blames
+// those. So that fault is named in place of any that the parser finds. Help still comes first.
+fn read_options() -> Options {
+  options = cli.read<Options>("csl") catch e {
+    check_number_lists(Env.args())
+    fail e
+  }
+
+  // The parser finds no fault at all if the short option is given again.
+  check_number_lists(Env.args())
+  options
+}
+
+fn check_number_lists(arguments: [Setting]) {
+  if not arguments.any(argument => argument == "near") { return }
+  for at, argument in arguments {
+    if argument == "--" { return }
+    list = NumberList.all.first_where(list => list.option == argument) else continue
+    following = arguments[at + 1..].first_items(list.count)
+    if following.count(word => word.to_float() is not none) < list.count {
+      fail cli.invalid(
+        "csl",
+        "{list.option} takes {list.count} numbers, with spaces between them: {list.values}",
+      )
+    }
+  }
+}
+
 fn Measurement.rotation(self) -> Measured {
   if @radians and @euler is none { fail cli.invalid("csl", "--radians needs --euler") }
   match (@angle, @axis, @quaternion, @euler) {
@@ -162,7 +197,7 @@ fn run(options: Options) -> Output {
 }
 
 fn main() -> u8 {
-  output = run(cli.read<Options>("csl")) catch e {
+  output = run(read_options()) catch e {
     return match e {
       cli.Error(usage) => cli.report(usage)
       io.Error(unreadable) => io.report(2, "csl: {unreadable}")
