@@ -958,3 +958,48 @@ test "an option isn't blamed when it has its numbers, or isn't near's, or help i
     expect run_command("near --help --axis 1") == run_command("near --help")
   })
 }
+
+test "a rotation that's almost the twin's doesn't print as 60°" with scenarios {
+  with_tool(() => {
+    expected = """
+      Class:         Σ12000006000003, 60.0000° about [1 1 1], quaternion 6000003 1999999 1999999 1999999
+      Shared sites:  1/12000006000003
+
+      Rotation from crystal A to B: 60.0000° about [1 1 1], quaternion 3000000 1000001 1000001 1000001
+         7999997999999/12000006000003  -4000001999998/12000006000003   8000010000002/12000006000003
+         8000010000002/12000006000003   7999997999999/12000006000003  -4000001999998/12000006000003
+        -4000001999998/12000006000003   8000010000002/12000006000003   7999997999999/12000006000003
+
+      Shared cell (simple cubic with edge a, coordinates in cube edges)
+                         in A                   in B         length
+                      [1 1 1]                [1 1 1]        1.732 a
+        [2000001 -2000000 -1]  [-1 -2000000 2000001]  2828427.832 a
+         [2000000 1 -2000001]   [2000000 -2000001 1]  2828427.832 a
+
+      Most densely shared planes
+                               in A                         in B  area per shared site  A's sites shared  B's sites shared
+        (4000001 -1999999 -2000002)   (1999999 -4000001 2000002)        4898980.710 a²               all               all
+         (2000002 -4000001 1999999)  (-2000002 -1999999 4000001)        4898980.710 a²               all               all
+         (1999999 2000002 -4000001)  (4000001 -2000002 -1999999)        4898980.710 a²               all               all
+
+      """
+    expect run_command("exact 3000000 1000001 1000001 1000001 --planes 1")
+      == CommandResult { stdout: expected }
+  })
+}
+
+test "a rotation that's almost no turn doesn't print as 0°" with scenarios {
+  with_tool(() => {
+    lines = run_command("exact 1000000000000000 1 0 0 --planes 1").stdout.lines()
+    description = "0.000000000° about [1 0 0], quaternion 1000000000000000 1 0 0"
+    expect lines[0] == "Class:         Σ1000000000000000000000000000001, {description}"
+    expect lines[3] == "Rotation from crystal A to B: {description}"
+  })
+}
+
+test "a rounded angle keeps a last place of zero" with scenarios {
+  with_tool(() => {
+    expect run_command("exact 51 7 5 5").stdout.lines()[0]
+      == "Class:         Σ675, 22.0790° about [7 5 5], quaternion 51 7 5 5"
+  })
+}
