@@ -21,6 +21,13 @@ fn read_point(text: Str, start: Str, end: Str) -> Point {
   [x, y, z]
 }
 
+// Reads the quaternion at the end of a line.
+fn read_quaternion(line: Str) -> Turn {
+  (_, some(parts)) = line.cut_text("quaternion ") else panic("no quaternion")
+  [w, x, y, z] = parts.split(' ').map(word => whole(word)) else panic("not a quaternion")
+  [w, x, y, z]
+}
+
 // Reads "1/n" or "all".
 fn read_fraction(text: Str) -> Int {
   if text == "all" { return 1 }
@@ -45,12 +52,34 @@ pub fn expect_report_of(lattice: Lattice, rotation: Turn, report: Str, plane_cou
 pub fn expect_report_near(lattice: Lattice, measured: [F64; 4], tolerance: F64, report: Str) {
   (first, some(rest)) = report.cut('\n') else panic("no report")
   printed = between(first, "Deviation:     ", "°, within the tolerance of {tolerance}°")
-  (_, some(parts)) = rest.lines()[3].cut_text("quaternion ") else panic("no quaternion")
-  [w, x, y, z] = parts.split(' ').map(word => whole(word)) else panic("not a quaternion")
-  expect_report_of(lattice, [w, x, y, z], rest)
+  rotation = read_quaternion(rest.lines()[3])
+  expect_report_of(lattice, rotation, rest)
 
-  deviation = model.degrees_from(measured, [w, x, y, z])
+  deviation = model.degrees_from(measured, rotation)
   expect rounds_to(deviation, printed, 9) and deviation <= tolerance
+}
+
+// The cosine of the angle is (w² − v²) / (w² + v²), where v is the length of the axis. By Niven's
+// theorem, no other angle with a rational cosine can be written exactly in degrees.
+fn exact_degrees(turn: Turn) -> Int? {
+  w_squared = i128(turn[0]) * i128(turn[0])
+  v_squared = turn[1..].sum(part => i128(part) * i128(part))
+  for (degrees, twice_cosine) in [(60, 1), (90, 0), (120, -1), (180, -2)] {
+    if 2 * (w_squared - v_squared) == i128(twice_cosine) * (w_squared + v_squared) {
+      return if turn[0] < 0 { 360 - degrees } else { degrees }
+    }
+  }
+
+  none
+}
+
+// Rule 14, on the Class and Rotation lines. A rotation's parts can have up to 18 digits here.
+pub fn expect_true_angles(report: Str) {
+  lines = report.lines()
+  for text in [lines[0].cut_text(", ").1, lines[3].cut_text(": ").1] {
+    description = text else panic("no description")
+    expect_description(read_quaternion(description), description)
+  }
 }
 
 fn expect_description(turn: Turn, text: Str) {
@@ -63,7 +92,13 @@ fn expect_description(turn: Turn, text: Str) {
 
   (printed, some(axis)) = turning.cut_text("° about ") else panic("no axis")
   degrees = 2.0 * model.length([x, y, z]).atan2(F64(w)).to_degrees()
-  expect rounds_to(degrees, printed, if degrees < 0.1 { 9 } else { 4 })
+  places = if degrees < 0.1 { 9 } else { 4 }
+  expect rounds_to(degrees, printed, places)
+  match exact_degrees(turn) {
+    some(exact) => expect printed == "{exact}"
+    none => expect printed.cut('.').1?.size == places
+  }
+
   expect read_point(axis, "[", "]") == model.in_lowest_terms([x, y, z])
 }
 

@@ -42,3 +42,22 @@ test "the reports of special rotations obey every rule" {
     each(1, 6, 100),
   )
 }
+
+// At the largest scales, no float can tell the nudged rotation from the exact one.
+test "an angle is printed as a whole number only if it's exactly that, however near it is" {
+  turn = each(
+    [1, 0, 0, 0],    // 0°
+    [3, 1, 1, 1],    // 60°
+    [3, 2, -2, 1],   // 90°
+    [1, 1, -1, 1],   // 120°
+    [0, 1, 2, 3],    // 180°
+    [-1, 1, 1, 1],   // 240°
+    [-1, 0, 1, 0],   // 270°
+    [-3, 1, 1, -1],  // 300°
+    [-1, 0, 0, 0],   // 360°
+  )
+  scale = Int(10).pow(each(0, 3, 5, 7, 12, 17))
+  var parts = turn.map(part => part * scale)
+  parts[each(0..4)] += each(0, 2, -2)
+  printout.expect_true_angles(exact(:sc, Quaternion(parts[0], parts[1], parts[2], parts[3]), 1))
+}
