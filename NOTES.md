@@ -22,6 +22,7 @@ None.
 12. For the same rotation and lattice, a longer list of planes begins with the rows of a shorter
     one, in the same order.
 13. A map that gets a report has every one of its boundaries in it.
+14. An angle that's printed as a whole number on a `Class` or `Rotation` line is exactly that angle.
 
 ## Other rules
 - Silicon counts the sites of its face-centered lattice, and not the two atoms at each.
@@ -58,4 +59,4 @@ None.
 - An option of `near` that's short of numbers is named ahead of any other fault in the command line,
   and is refused even if it's given again in full. To `exact` and `map` it's just an unknown option.
 - Like `--lattice`, `--planes` may come before or after the command's name.
-- Lengths and areas are printed to three places, and a rotation's angle to four, or nine below 0.1°.
+- Lengths and areas are printed to three places.

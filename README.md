@@ -43,6 +43,8 @@ Give a whole-number quaternion `W X Y Z`, which is a turn about [X Y Z] by 2 ata
   smallest turn that describes it. One site in Σ is shared.
 - **Rotation** is the exact matrix. Its columns are B's cube edges in A's coordinates. The matrix,
   the cell and the planes are in the axes that you entered, not those of the class.
+- **An angle** on those two lines is a whole number only if it's exactly that, as the twin's 60° is.
+  Any other is rounded to four places, or nine below 0.1°, and keeps them all, as in 60.0000°.
 - **Shared cell** has the three shortest vectors whose repeats reach every shared site.
 - **Most densely shared planes** are the six with the least area per shared site, and any that tie
   with the sixth.
@@ -202,6 +204,7 @@ it to the proved code or printing the answers, and they don't show that the comm
 - Reading the command line, and printing the report with its angles, lengths and areas. Printed
   reports are read back and checked against a separate model, in all three lattices and with parts
   up to 1,000.
+- That an angle is printed as a whole number only if it's exact.
 - That a map's list has every class up to `--max-sigma`, in order and with the right Σ.
 - A map's allowances, its angles and deviations, and that the nearest class of one Σ wins. A class
   has up to 1,152 descriptions, and a map tries two. It's proved that a certain two are enough in

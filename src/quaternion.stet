@@ -119,6 +119,14 @@ pub fn Quaternion.degrees(self) -> F64 {
   2.0 * sine.atan2(cosine).to_degrees()
 }
 
+// Whether the angle is a whole number of degrees. Its cosine is rational, so by Niven's theorem
+// it's either irrational or a multiple of 60° or 90°. The multiples are where 2 + 2 cos, which is
+// 4 w² / norm, is a whole number.
+pub fn Quaternion.has_whole_angle(self) -> Bool {
+  division = @w.mul(@w).mul_int(4).div_rem_floor(@norm()) else panic("a rotation isn't zero")
+  division.remainder.is_zero()
+}
+
 // Dividing first lets the numbers be too large for floats.
 fn Quaternion.share_of_norm(self, part: Integer) -> F64 {
   part.divide_to_float(@norm()) else panic("a rotation isn't zero")

@@ -134,12 +134,15 @@ fn section(heading: Str, rows: [List<Text>]) -> Text {
 fn describe(rotation: Quaternion) -> Text {
   axis = rotation.axis()
   if axis.leading_sign() == 0 { return "0°, quaternion {rotation}" }
-  "{degrees(rotation.degrees())} about [{axis.in_lowest_terms()}], quaternion {rotation}"
+  "{degrees(rotation)} about [{axis.in_lowest_terms()}], quaternion {rotation}"
 }
 
-// Small angles get more places, so that they don't read as zero.
-fn degrees(angle: F64) -> Text {
-  "{angle.to_fixed(if angle < 0.1 { 9 } else { 4 }).without_trailing_zeros()}°"
+// A rounded angle keeps its zeros, so that it doesn't pass for an exact one. Small angles get more
+// places.
+fn degrees(rotation: Quaternion) -> Text {
+  angle = rotation.degrees()
+  places = if rotation.has_whole_angle() { 0 } else if angle < 0.1 { 9 } else { 4 }
+  "{angle.to_fixed(places)}°"
 }
 
 fn fraction(one_in: Integer) -> Text {
@@ -159,6 +162,6 @@ expect root_over(Integer.from_int(2), 2) == "0.707"
 expect root_over(Integer.from_int(7), 1) == "2.646"
 expect root_over(Integer.from_int(10).pow(40), 4) == "25000000000000000000.000"
 
-expect degrees(180.0) == "180°"
-  and degrees(36.869_897) == "36.8699°"
-  and degrees(2e-6) == "0.000002°"
+expect degrees(Quaternion(0, 1, 0, 0)) == "180°"
+  and degrees(Quaternion(3, 1, 0, 0)) == "36.8699°"
+  and degrees(Quaternion(57_295_780, 1, 0, 0)) == "0.000002000°"
