@@ -1003,3 +1003,41 @@ test "a rounded angle keeps a last place of zero" with scenarios {
       == "Class:         Σ675, 22.0790° about [7 5 5], quaternion 51 7 5 5"
   })
 }
+
+test "a map's angles are rounded once, and an exact half goes up" with scenarios {
+  with_tool(() => {
+    map = """
+      grain a 300.63965 43.79018 188.73474
+      grain b 180.94051 57.16271 155.43214
+      grain o 0 0 0
+      grain c 1.0005 0 0
+      grain d 0 2.0005 0
+      grain e 0 0 3.0014999998
+      boundary a b
+      boundary b a
+      boundary o c
+      boundary c o
+      boundary o d
+      boundary o e
+
+      """
+    expected = """
+      A\tB\tAngle\tClass\tDeviation
+      a\tb\t41.436\tΣ27b\t7.531
+      b\ta\t41.436\tΣ27b\t7.531
+      o\tc\t1.001\tΣ1\t1.001
+      c\to\t1.001\tΣ1\t1.001
+      o\td\t2.001\tΣ1\t2.001
+      o\te\t3.001\tΣ1\t3.001
+
+      Class\tCount\t% by count\t% by length
+      Σ1\t4\t66.7\t66.7
+      Σ27b\t2\t33.3\t33.3
+      general\t0\t0.0\t0.0
+      special\t2\t33.3\t33.3
+
+      """
+    expect run_command("map - -t 8 --max-sigma 99", input: map)
+      == CommandResult { stdout: expected }
+  })
+}
