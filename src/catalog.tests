@@ -44,10 +44,10 @@ test "agrees with trying every description of every class" (seed: u32) {
   verdict = catalog.classify(boundary)
   (a, b) = (edges_after([1.0, 0.0, 0.0, 0.0]), edges_after(boundary.parts))
   expected = grain_model.classify(a, b, max_sigma, sigma => criterion.in_model(sigma))
-  expect (verdict.angle - expected.angle).abs() < 1e-9
+  expect (verdict.angle - expected.angle).abs() < 1e-12
   expect catalog.name_for(boundary) == (expected.class?.0 else "general")
   if verdict.fit is some(fit) and expected.class is some((_, deviation)) {
-    expect (fit.deviation - deviation).abs() < 1e-9
+    expect (fit.deviation - deviation).abs() < 1e-12
   }
 }
 
@@ -92,4 +92,21 @@ test "between Σ27a and Σ27b the nearer wins, and a dead heat goes to Σ27a how
   b = measure(model.multiply(turn, [7, 2, 1, 0])).parts
   for at in 0..4 { sum[at] += weight_of_b * b[at] }
   expect Catalog(:fixed(5.64), 29).name_for(Measured.from_quaternion(sum)) == name
+}
+
+test "the deviation is from the nearer of a class's descriptions, even if they all but tie" (
+  seed: u32,
+) {
+  var rng = random.new(seed)
+  entries = Catalog(:fixed(180.0), 29).entries
+  entry = entries[rng.below(entries.size)]
+  var sum = measure(entry.descriptions[0]).parts
+  other = measure(entry.descriptions[1]).parts
+  weight = 1.0 + 4e-11 * (rng.float() - 0.5)
+  for at in 0..4 { sum[at] += weight * other[at] }
+
+  boundary = Measured.from_quaternion(sum)
+  fit = Catalog { entries: [entry] }.classify(boundary).fit else panic("everything is within 180°")
+  (a, b) = (edges_after([1.0, 0.0, 0.0, 0.0]), edges_after(boundary.parts))
+  expect (fit.deviation - grain_model.deviation(a, b, entry.descriptions[0])).abs() < 1e-12
 }

@@ -1,8 +1,9 @@
 // These tests run the real main on a simulated machine.
+import decimal
 import random
 import server/scenarios { CommandResult, run_command, write_file }
 import ./grain_model { Edges, cube_settings, edges_of, random_angles, turned_by }
-import ./model
+import ./model { Turn }
 import ./printout
 import ./samples
 
@@ -1039,5 +1040,42 @@ test "a map's angles are rounded once, and an exact half goes up" with scenarios
       """
     expect run_command("map - -t 8 --max-sigma 99", input: map)
       == CommandResult { stdout: expected }
+  })
+}
+
+// Each gap from a half is paired with the thousandths that it rounds up by. Under a half, the least
+// is just outside the margin that README.md states.
+const gaps_from_half = [(0.0, 1), (3e-12, 1), (4e-10, 1), (-3e-12, 0), (-4e-10, 0), (-1e-6, 0)]
+
+fn half_past(thousandths: Int) -> F64 { (F64(thousandths) + 0.5) / 1000.0 }
+
+// The columns of a map's rows, for many descriptions of a boundary that's this far from the turn.
+fn rows_away_from(edit rng: random.Rng, turn: Turn, degrees: F64, unit: Unit) -> List<List<Text>> {
+  boundary = grain_model.edges_after(samples.measure_away_from(edit rng, turn, degrees).parts)
+  map = disguised_lines(edit rng, boundary, unit).join("\n")
+  command = if unit is :radians { "map - -t 0.5 --radians" } else { "map - -t 0.5" }
+  rows = run_command(command, input: map).stdout.lines()[1..=20]
+  rows.map(row => row.split('\t').map(column => "{column}"))
+}
+
+test "an angle or a deviation at or near a half is rounded truly, however it's described" (
+  seed: u32,
+  unit: Unit,
+) with scenarios {
+  var rng = random.new(seed)
+  classes = model.named_classes(29)
+  (class, planted) = classes[rng.below(classes.size)]
+  with_tool(() => {
+    for (gap, rise) in gaps_from_half {
+      // A turn of less than 45° is its own smallest, and within 0.5° a class has no rival.
+      (angle, deviation) = (rng.below(45_000), rng.below(500))
+      for row in rows_away_from(edit rng, [1, 0, 0, 0], half_past(angle) + gap, unit) {
+        expect row[2] == decimal.text(angle + rise, 3)
+      }
+
+      for row in rows_away_from(edit rng, planted, half_past(deviation) + gap, unit) {
+        expect row[3] == class and row[4] == decimal.text(deviation + rise, 3)
+      }
+    }
   })
 }
