@@ -32,11 +32,11 @@ None.
   least about 2.2 × 10⁻³⁰⁸. Beyond those, a float wouldn't hold the rotation that was typed.
 - A deviation that equals the tolerance is within it. So that floats can't spoil that, 10⁻¹²° is
   allowed for their error.
-- A deviation is printed to nine places, or as the tolerance itself if rounding would pass it.
+- `near` prints a deviation to nine places, or as the tolerance itself if rounding would pass it.
 - If two matches have the same Σ and the same deviation, to nine places, the class with the smaller
   angle wins.
-- A map's allowances have the same edges and dead heats as a tolerance. Its angles are then rounded
-  to three places, so a printed deviation can be up to 0.0005° over its allowance.
+- A map's allowances have the same edges and dead heats as a tolerance. Its printed deviation is the
+  true one rounded to three places, so it can be up to 0.0005° over its allowance.
 - Euler angles have the same ranges in `near --euler` as in a map. The range is checked on the
   nearest float, but a length's is checked exactly.
 - The warning about `--radians` also goes by the nearest floats, so 1e-999 counts as zero. It comes

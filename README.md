@@ -128,14 +128,16 @@ order, from a file or from standard input if it's `-`. The output is tab-separat
 - **The match** has the lowest Σ of the classes that are within their allowances, and then is the
   nearest. Only classes up to `--max-sigma` count, which is from 1 to 99, and 29 by default. A
   boundary with no match is `general`. `--lattice` changes nothing here.
-- **Angle** is the boundary's smallest turn, once the cube's symmetries are removed.
+- **Angle** is the boundary's smallest turn, once the cube's symmetries are removed. It and
+  **Deviation** are the true angles rounded to three places, and an exact half goes up.
 - **`special`** is the subtotal of every match but Σ1. Percentages are of all the boundaries,
   worked exactly, and then rounded half up.
 
 **The margin for floats** is 2 × 10⁻¹²°. Swapping a boundary's grains, giving either a
 cube-symmetric orientation or turning the whole sample can change its class only if it's that near
 to an allowance's edge, or is in a dead heat whose deviation is that near to rounding the other way
-at nine places.
+at nine places. An Angle or a Deviation that's under a half by no more than the margin may round
+either way.
 
 ## If you forget `--radians`
 
@@ -190,8 +192,8 @@ it to the proved code or printing the answers, and they don't show that the comm
 **Only tested:**
 - Turning an angle and an axis, a decimal quaternion or Euler angles into a rotation.
 - That the true angle decides what's within a tolerance, down to 2 × 10⁻¹²° from its edge.
-- Deviations, which are floats rounded to 0.000000001°, and which class wins a dead heat, where two
-  have the same Σ and the same deviation.
+- Deviations, which are floats, and which class wins a dead heat, where two have the same Σ and the
+  same deviation to 0.000000001°.
 - That `near` searches the whole tolerance, to its very edge, for tolerances from 0.000001° to 180°.
   Over that range, whole searches are also compared with slower ones.
 - That all the descriptions of a measurement get one class, outside the margin for floats that's
@@ -212,7 +214,7 @@ it to the proved code or printing the answers, and they don't show that the comm
   tries them all, and with `near`.
 - When the warning about `--radians` is given.
 - Reading a map in any order, and that no mix of line endings leaves a boundary out of its report.
-- A map's `special` row, its percentages and its printed text.
+- A map's `special` row, its percentages, the rounding of its angles and its printed text.
 
 **Checked at run time:** a division that should be exact stops the program if it isn't, and so does
 an overflow of the 64-bit numbers that `near` searches with.

@@ -4,7 +4,7 @@
 // listed once.
 import big { Integer }
 import ./class { Class, classes_with }
-import ./measured { Measured }
+import ./measured { Measured, deviation_places }
 import ./quaternion { Quaternion }
 import ./search { Tolerance }
 import ./symmetry
@@ -78,7 +78,8 @@ pub fn Catalog.new(criterion: Criterion, max_sigma: MaxSigma) -> Catalog {
   Catalog { entries }
 }
 
-// `angle` is the boundary's smallest turn, in degrees. A general boundary has no fit.
+// `angle` is the boundary's smallest turn, in degrees. Neither it nor a fit's deviation is rounded.
+// A general boundary has no fit.
 pub data Verdict { angle: F64, fit: Fit? }
 
 // `at` is the class's position in the catalog.
@@ -105,7 +106,7 @@ pub fn Catalog.classify(self, boundary: Measured) -> Verdict {
   claim @agrees_with(result.fit, boundary.disorientation())
 
   smallest = boundary.disorientation()
-  Verdict { angle: smallest.deviation([1, 0, 0, 0]), fit: @best_fit(smallest) }
+  Verdict { angle: smallest.degrees_to([1, 0, 0, 0]), fit: @best_fit(smallest) }
 }
 
 // The lowest Σ wins, and then the nearest. A dead heat goes to the earlier letter, as in `near`.
@@ -117,11 +118,22 @@ fn Catalog.best_fit(self, smallest: Measured) -> Fit? {
     if best is some(fit) and @entries[fit.at].sigma < entry.sigma { break }
     for parts in entry.descriptions {
       if not smallest.is_within(entry.allowance, parts) { continue }
-      deviation = min(smallest.deviation(parts), entry.allowance)
-      if best is some(fit) and fit.deviation <= deviation { continue }
-      best = Fit { at, deviation }
+      candidate = Fit { at, deviation: smallest.degrees_to(parts) }
+      if best is some(fit) and not candidate.is_nearer_than(fit, entry.allowance) { continue }
+      best = candidate
     }
   }
 
   best
+}
+
+// Two classes are compared as `near` compares them, so that floats can't decide a dead heat. Two
+// descriptions of one class aren't, since the nearer has its true deviation.
+fn Fit.is_nearer_than(self, other: Fit, allowance: F64) -> Bool {
+  if @at == other.at { return @deviation < other.deviation }
+  @rounded(allowance) < other.rounded(allowance)
+}
+
+fn Fit.rounded(self, allowance: F64) -> F64 {
+  min(@deviation.round_to(deviation_places), allowance)
 }

@@ -28,10 +28,10 @@ pub fn Unit.is_doubtful_for(self, angles: [F64]) -> Bool {
 }
 
 // A bound in degrees on the floats' own error in an angle. Without an allowance for it, it would
-// decide whether 61° is within 1° of 60°.
-const max_error = 1e-12
+// decide whether 61° is within 1° of 60°, and which way 1.0005° rounds.
+pub const max_error = 1e-12
 
-// Deviations are printed and compared with each other to this many places of a degree.
+// Deviations are compared with each other, and printed by `near`, to this many places of a degree.
 pub const deviation_places = 9
 
 pub fn Measured.from_axis_angle(axis: [F64; 3], degrees: F64) -> Measured {
@@ -139,7 +139,7 @@ pub fn Measured.deviation(self, exact: [Int; 4]) -> F64 {
 }
 
 // The angle of the turn from this rotation to a whole-number quaternion's.
-fn Measured.degrees_to(self, exact: [Int; 4]) -> F64 {
+pub fn Measured.degrees_to(self, exact: [Int; 4]) -> F64 {
   var along = 0.0, squared_across = 0.0
   for at in 0..4 { along += F64(exact[at]) * @parts[at] }
   for at in 0..4 {

@@ -10,6 +10,7 @@ import ./crystal { Lattice }
 import ./grain_map { Boundary }
 import ./length
 import ./matrix { Matrix }
+import ./measured
 import ./planes { PlaneCount }
 import ./quaternion { Quaternion }
 import ./search { Match, Tolerance }
@@ -65,12 +66,15 @@ pub fn map(catalog: Catalog, boundaries: [Boundary]) -> Text {
 
 fn boundary_row(catalog: Catalog, boundary: Boundary, verdict: Verdict) -> Text {
   class = match verdict.fit {
-    some(fit) => "{catalog.entries[fit.at].name}\t{fit.deviation.to_fixed(3)}"
+    some(fit) => "{catalog.entries[fit.at].name}\t{map_angle(fit.deviation)}"
     none => "general\t-"
   }
 
-  "{boundary.a}\t{boundary.b}\t{verdict.angle.to_fixed(3)}\t{class}\n"
+  "{boundary.a}\t{boundary.b}\t{map_angle(verdict.angle)}\t{class}\n"
 }
+
+// An exact half goes up, even if the floats' error has left it just short.
+fn map_angle(angle: F64) -> Text { (angle + measured.max_error).to_fixed(3) }
 
 fn census_row(row: Row, all: Row) -> Text {
   by_count = length.share(Integer.from_int(row.count), Integer.from_int(all.count))
