@@ -1,7 +1,9 @@
 # Notes
 
 ## Open questions
-None.
+- Should an option that's short of numbers be refused even if it's given again in full, as in
+  `--axis 1 1 -lfcc --axis 1 1 1`? It is, since it would otherwise swallow the `-lfcc` with no
+  warning. Any other repeated option just takes its last value.
 
 ## Rules that must always hold
 1. The matrix is exactly the rotation that I entered. Nothing in it is rounded.
@@ -56,7 +58,7 @@ None.
   that are alike by symmetry are listed separately, and a plane's reverse isn't listed.
 - `--planes N` never cuts a tie, because of rule 5. Planes that tie with the Nth are listed too, as
   they are with the sixth, so a table can have more than N rows, and more than 100.
-- An option of `near` that's short of numbers is named ahead of any other fault in the command line,
-  and is refused even if it's given again in full. To `exact` and `map` it's just an unknown option.
+- An option of `near` that's short of numbers is named ahead of any other fault in the command line.
+  To `exact` and `map` it's just an unknown option.
 - Like `--lattice`, `--planes` may come before or after the command's name.
 - Lengths and areas are printed to three places.

@@ -141,9 +141,10 @@ either way.
 
 ## If you forget `--radians`
 
-Radians that are read as degrees make every boundary look like Σ1. So without `--radians`, `map` and
-`near --euler` write one line of warning on standard error if every Euler angle is from -6.3 to 6.3,
-and at least one isn't zero. In a map, every grain counts, whether or not a boundary uses it.
+Radians that are read as degrees make every boundary a small turn, so twins pass for Σ1. Without
+`--radians`, `map` and `near --euler` write one line of warning on standard error if every Euler
+angle is from -6.3 to 6.3, and at least one isn't zero. In a map, every grain counts, whether or not
+a boundary uses it.
 
 That's a guess, since the numbers can't settle their unit: angles that really are a few degrees get
 the warning too. The report and the exit code stay the same, and a refusal comes without it.
