@@ -67,7 +67,8 @@ test "one tolerance for all gives near's class and deviation, up to the cap on Î
   }
 }
 
-// Rule 8, by true angles. Outside the allowance, another description of the class may be nearer.
+// Rules 6 and 7 of NOTES.md, by true angles. Outside the allowance, another description of the
+// class may be nearer.
 test "each class's allowance includes its edge, and nothing past it" (seed: u32) {
   var rng = random.new(seed)
   criterion = [Criterion.brandon, :palumbo, :fixed(0.000_001), :fixed(1.0)][rng.below(4)]

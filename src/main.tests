@@ -157,7 +157,7 @@ fn without_heading(report: Str) -> Text {
   report.lines().filter(line => not line.starts_with("Rotation from")).join("\n")
 }
 
-// Rule 6, from the text that's typed.
+// Rule 6 of NOTES.md, from the text that's typed.
 test "whole turns don't change a match, and too many for a float are refused" with scenarios {
   with_tool(() => {
     near = "near --axis 2 -7 3 -t 0.1 --angle"
@@ -403,7 +403,7 @@ fn split_at_planes(report: Str) -> (Text, List<Text>) {
   (others, planes.lines().map(line => line.words().list().join(" ")))
 }
 
-// Rules 11 and 12.
+// Rule 9 of NOTES.md.
 test "--planes changes only where the table ends, however the rotation is given" with scenarios {
   rotation = each(
     "exact 7 -2 5 3",
@@ -701,7 +701,8 @@ fn disguised_lines(edit rng: random.Rng, boundary: Edges, unit: Unit) -> List<Te
   lines
 }
 
-// Rules 8 to 10, from the text that's typed, on both sides of the margin that README.md states.
+// Rules 4 and 6 to 8 of NOTES.md, from the text that's typed, on both sides of the margin that
+// README.md states.
 test "every description of a boundary gets the model's class, even at an allowance's edge" (
   seed: u32,
   unit: Unit,

@@ -128,7 +128,7 @@ test "a tie is never cut, so a cube's planes come in whole families" {
     == [3, 3, 9, 9, 13, 13, 25, 85, 109, 109]
 }
 
-// Rule 12.
+// Rule 9 of NOTES.md.
 test "every list begins the longest one, and stops at the end of its last tie" (
   lattice: Lattice,
   sample: AnyRotation,

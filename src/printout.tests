@@ -1,5 +1,5 @@
-// Reads a printed report back, and checks the rules on it with the model. It calls none of the
-// program's code.
+// Reads a printed report back, and checks the rules of NOTES.md on it with the model. It calls none
+// of the program's code.
 import ./crystal { Lattice }
 import ./model { Point, Turn }
 
@@ -48,7 +48,7 @@ pub fn expect_report_of(lattice: Lattice, rotation: Turn, report: Str, plane_cou
   expect_planes(lattice, rotation, edges, plane_count, planes.lines())
 }
 
-// Rule 6. `measured` is a quaternion of length 1.
+// Rule 6 of NOTES.md. `measured` is a quaternion of length 1.
 pub fn expect_report_near(lattice: Lattice, measured: [F64; 4], tolerance: F64, report: Str) {
   (first, some(rest)) = report.cut('\n') else panic("no report")
   printed = between(first, "Deviation:     ", "°, within the tolerance of {tolerance}°")
@@ -73,7 +73,7 @@ fn exact_degrees(turn: Turn) -> Int? {
   none
 }
 
-// Rule 14, on the Class and Rotation lines. A rotation's parts can have up to 18 digits here.
+// Rule 10 of NOTES.md. A rotation's parts can have up to 18 digits here.
 pub fn expect_true_angles(report: Str) {
   lines = report.lines()
   for text in [lines[0].cut_text(", ").1, lines[3].cut_text(": ").1] {
@@ -102,7 +102,7 @@ fn expect_description(turn: Turn, text: Str) {
   expect read_point(axis, "[", "]") == model.in_lowest_terms([x, y, z])
 }
 
-// Rule 4, and the fraction in rule 3.
+// Rule 4 of NOTES.md, and the fraction in its rule 3.
 fn expect_class(rotation: Turn, lines: [Str]) {
   [class, fraction] = lines else panic("not two lines")
   (name, some(description)) =
@@ -112,7 +112,7 @@ fn expect_class(rotation: Turn, lines: [Str]) {
   expect read_fraction(between(fraction, "Shared sites:  ", "")) == model.sigma(rotation)
 }
 
-// Rule 1. A row of the matrix is where turning back takes one of A's axes.
+// Rule 1 of NOTES.md. A row of the matrix is where turning back takes one of A's axes.
 fn expect_matrix(rotation: Turn, lines: [Str]) {
   expect lines.size == 4
   expect_description(rotation, between(lines[0], "Rotation from crystal A to B: ", ""))
@@ -135,7 +135,7 @@ table cell_heading(lattice: Lattice) -> Str {
   :fcc => "Shared cell (face-centered cubic with edge a, coordinates in half cube edges)"
 }
 
-// Rules 2 and 3. Returns the edges in A.
+// Rules 2 and 3 of NOTES.md. Returns the edges in A.
 fn expect_cell(lattice: Lattice, rotation: Turn, lines: [Str]) -> [Point; 3] {
   expect lines.size == 5 and lines[0] == cell_heading(lattice)
   expect columns(lines[1]) == ["in A", "in B", "length"]
@@ -168,7 +168,7 @@ fn expect_cell(lattice: Lattice, rotation: Turn, lines: [Str]) -> [Point; 3] {
   edges
 }
 
-// Rule 5, and each plane's indices and fractions.
+// Rule 5 of NOTES.md, and each plane's indices and fractions.
 fn expect_planes(lattice: Lattice, rotation: Turn, edges: [Point; 3], count: Int, lines: [Str]) {
   expect lines[0] == "Most densely shared planes"
   expect columns(lines[1])

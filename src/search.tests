@@ -155,7 +155,8 @@ test "a match at the very edge of the tolerance is found" (seed: u32, at: u8, is
   }
 }
 
-// Rules 6 and 7, by true angles. Each gap is tried on both sides of a tolerance of many places.
+// Rules 6 and 7 of NOTES.md, by true angles. Each gap is tried on both sides of a tolerance of many
+// places.
 test "the true angle decides what's within a tolerance, however near the edge it is" (seed: u32) {
   var rng = random.new(seed)
   planted = random_turn(edit rng, 6)
