@@ -2,6 +2,7 @@
 import decimal
 import random
 import server/scenarios { CommandResult, run_command, write_file }
+import ./end_to_end/known
 import ./grain_model { Edges, cube_settings, edges_of, random_angles, turned_by }
 import ./model { Turn }
 import ./printout
@@ -13,16 +14,9 @@ fn refusal(message: Str) -> CommandResult {
   CommandResult { exit_code: 2, stderr: "csl: {message} (see --help)\n" }
 }
 
-const twin_report: Str = embed "../test/twin.out"
-
-// That file began as the program's own output, so it's no evidence until the model agrees.
-test "the twin's known report obeys every rule" {
-  printout.expect_report_of(:fcc, [3, 1, 1, 1], twin_report)
-}
-
 test "silicon's twin" with scenarios {
   with_tool(() => {
-    expect run_command("exact 3 1 1 1 --lattice fcc") == CommandResult { stdout: twin_report }
+    expect run_command("exact 3 1 1 1 --lattice fcc") == CommandResult { stdout: known.twin_fcc }
   })
 }
 
@@ -61,9 +55,12 @@ test "a quaternion that isn't a whole-number rotation is refused" with scenarios
 test "a measured twin gets its deviation, and then the exact twin's report" with scenarios {
   with_tool(() => {
     expect run_command("near --angle 59.4 --axis 1 1 1 --tolerance 2 --lattice fcc")
-      == CommandResult { stdout: "Deviation:     0.6°, within the tolerance of 2°\n{twin_report}" }
+      == CommandResult {
+        stdout: "Deviation:     0.6°, within the tolerance of 2°\n{known.twin_fcc}",
+      }
+
     expect run_command("-l fcc near --quaternion 0.9 0.3 0.3 0.3 -t 0.000001") == CommandResult {
-      stdout: "Deviation:     0°, within the tolerance of 0.000001°\n{twin_report}",
+      stdout: "Deviation:     0°, within the tolerance of 0.000001°\n{known.twin_fcc}",
     }
   })
 }
@@ -72,7 +69,7 @@ test "a twin that's just inside Brandon's tolerance of 15°/√3 is matched" wit
   with_tool(() => {
     limit = "8.660254037844386"
     expect run_command("near --angle 68.6602540378 --axis 1 1 1 -t {limit} -l fcc").stdout
-      == "Deviation:     {limit}°, within the tolerance of {limit}°\n{twin_report}"
+      == "Deviation:     {limit}°, within the tolerance of {limit}°\n{known.twin_fcc}"
   })
 }
 
@@ -200,7 +197,7 @@ test "a seed and its twin are reported from their Euler angles" with scenarios {
   with_tool(() => {
     expect run_command("near --euler 35.20 42.70 18.40 89.95 65.32 20.90 -t 2 --lattice fcc")
       == CommandResult {
-        stdout: "Deviation:     0.398588863°, within the tolerance of 2°\n{twin_report}",
+        stdout: "Deviation:     0.398588863°, within the tolerance of 2°\n{known.twin_fcc}",
       }
   })
 }
@@ -234,128 +231,37 @@ test "Euler angles out of range, and radians without them, are refused" with sce
 
 test "twelve planes reach (5 4 2) on silicon's Σ9" with scenarios {
   with_tool(() => {
-    expected = """
-      Class:         Σ9, 38.9424° about [1 1 0], quaternion 4 1 1 0
-      Shared sites:  1/9
-
-      Rotation from crystal A to B: 38.9424° about [1 1 0], quaternion 4 1 1 0
-         8/9  1/9   4/9
-         1/9  8/9  -4/9
-        -4/9  4/9   7/9
-
-      Shared cell (face-centered cubic with edge a, coordinates in half cube edges)
-             in A       in B   length
-          [1 1 0]    [1 1 0]  0.707 a
-         [2 -3 1]   [1 -2 3]  1.871 a
-        [2 -1 -3]  [3 -2 -1]  1.871 a
-
-      Most densely shared planes
-             in A       in B  area per shared site  A's sites shared  B's sites shared
-         (1 -1 1)   (1 -1 5)              1.299 a²               1/3               all
-        (1 -1 -5)  (1 -1 -1)              1.299 a²               all               1/3
-        (2 -2 -1)   (2 -2 1)              1.500 a²               all               all
-         (1 -1 4)   (-1 1 4)              2.121 a²               all               all
-         (7 -7 1)   (5 -5 7)              2.487 a²               all               all
-        (5 -5 -7)  (7 -7 -1)              2.487 a²               all               all
-        (11 7 -1)   (11 7 1)              3.269 a²               all               all
-         (7 11 1)  (7 11 -1)              3.269 a²               all               all
-        (5 -5 11)  (-1 1 13)              3.269 a²               all               all
-        (1 -1 13)  (-5 5 11)              3.269 a²               all               all
-          (5 4 2)    (4 5 2)              3.354 a²               all               all
-         (4 5 -2)   (5 4 -2)              3.354 a²               all               all
-
-      """
     expect run_command("exact 4 1 1 0 --lattice fcc --planes 12")
-      == CommandResult { stdout: expected }
+      == CommandResult { stdout: known.sigma9_fcc_12_planes }
   })
 }
 
 test "one plane gets columns that are only as wide as it needs" with scenarios {
   with_tool(() => {
-    expected = """
-      Class:         Σ3, 60° about [1 1 1], quaternion 3 1 1 1
-      Shared sites:  1/3
-
-      Rotation from crystal A to B: 60° about [1 1 1], quaternion 3 1 1 1
-         2/3  -1/3   2/3
-         2/3   2/3  -1/3
-        -1/3   2/3   2/3
-
-      Shared cell (face-centered cubic with edge a, coordinates in half cube edges)
-            in A      in B   length
-        [1 0 -1]  [1 -1 0]  0.707 a
-        [0 1 -1]  [1 0 -1]  0.707 a
-         [2 2 2]   [2 2 2]  1.732 a
-
+    (other_sections, _) = split_at_planes(known.twin_fcc)
+    planes = """
       Most densely shared planes
            in A     in B  area per shared site  A's sites shared  B's sites shared
         (1 1 1)  (1 1 1)              0.433 a²               all               all
 
       """
-    expect run_command("exact 3 1 1 1 -l fcc --planes 1") == CommandResult { stdout: expected }
+    expect run_command("exact 3 1 1 1 -l fcc --planes 1")
+      == CommandResult { stdout: other_sections + planes }
   })
 }
 
 test "ten planes are listed for a class with no symmetry" with scenarios {
   with_tool(() => {
-    expected = """
-      Class:         Σ95c, 45.1492° about [3 2 1], quaternion 9 3 2 1
-      Shared sites:  1/95
-
-      Rotation from crystal A to B: 45.1492° about [3 2 1], quaternion 9 3 2 1
-         85/95  -6/95   42/95
-         30/95  75/95  -50/95
-        -30/95  58/95   69/95
-
-      Shared cell (simple cubic with edge a, coordinates in cube edges)
-             in A       in B   length
-          [3 2 1]    [3 2 1]  3.742 a
-         [1 -4 2]  [-1 -2 4]  4.583 a
-        [3 -3 -4]   [3 -5 0]  5.831 a
-
-      Most densely shared planes
-                in A         in B  area per shared site  A's sites shared  B's sites shared
-          (8 -5 -14)  (10 -13 -4)             16.882 a²               all               all
-            (1 -3 3)   (-5 -3 21)             21.794 a²               1/5               all
-          (13 -20 1)   (5 -16 17)             23.875 a²               all               all
-           (22 10 9)   (20 12 11)             25.788 a²               all               all
-            (6 1 -1)    (30 -1 7)             30.822 a²               1/5               all
-          (17 25 -6)     (5 3 -2)             30.822 a²               all               1/5
-          (14 15 23)      (2 5 3)             30.822 a²               all               1/5
-          (3 10 -29)    (3 -2 -5)             30.822 a²               all               1/5
-            (9 30 8)   (15 28 -6)             32.326 a²               all               all
-        (21 -25 -13)  (15 -29 13)             35.143 a²               all               all
-
-      """
-    expect run_command("exact 9 3 2 1 --planes 10") == CommandResult { stdout: expected }
+    expect run_command("exact 9 3 2 1 --planes 10")
+      == CommandResult { stdout: known.sigma95c_sc_10_planes }
   })
 }
 
 test "a measured angle and axis can have three planes" with scenarios {
   with_tool(() => {
-    expected = """
-      Deviation:     0.695937053°, within the tolerance of 2°
-      Class:         Σ9, 38.9424° about [1 1 0], quaternion 4 1 1 0
-      Shared sites:  1/9
-
-      Rotation from crystal A to B: 38.9424° about [1 1 0], quaternion 4 1 1 0
-         8/9  1/9   4/9
-         1/9  8/9  -4/9
-        -4/9  4/9   7/9
-
-      Shared cell (face-centered cubic with edge a, coordinates in half cube edges)
-             in A       in B   length
-          [1 1 0]    [1 1 0]  0.707 a
-         [2 -3 1]   [1 -2 3]  1.871 a
-        [2 -1 -3]  [3 -2 -1]  1.871 a
-
-      Most densely shared planes
-             in A       in B  area per shared site  A's sites shared  B's sites shared
-         (1 -1 1)   (1 -1 5)              1.299 a²               1/3               all
-        (1 -1 -5)  (1 -1 -1)              1.299 a²               all               1/3
-        (2 -2 -1)   (2 -2 1)              1.500 a²               all               all
-
-      """
+    lines = known.sigma9_fcc_12_planes.lines()
+    without_last_nine = lines[..lines.size - 9].join("\n")
+    expected = "Deviation:     0.695937053°, within the tolerance of 2°\n{without_last_nine}\n"
     expect run_command("near --angle 38.5 --axis 1 1 0.02 -t 2 -l fcc --planes 3")
       == CommandResult { stdout: expected }
   })
@@ -363,35 +269,8 @@ test "a measured angle and axis can have three planes" with scenarios {
 
 test "a measured quaternion can have nine planes" with scenarios {
   with_tool(() => {
-    expected = """
-      Deviation:     0.162041598°, within the tolerance of 1°
-      Class:         Σ7, 38.2132° about [1 1 1], quaternion 5 1 1 1
-      Shared sites:  1/7
-
-      Rotation from crystal A to B: 38.2132° about [1 1 1], quaternion 5 1 1 1
-         6/7  -2/7   3/7
-         3/7   6/7  -2/7
-        -2/7   3/7   6/7
-
-      Shared cell (body-centered cubic with edge a, coordinates in half cube edges)
-             in A       in B   length
-          [1 1 1]    [1 1 1]  0.866 a
-         [3 -3 1]   [1 -3 3]  2.179 a
-        [3 -1 -3]  [3 -3 -1]  2.179 a
-
-      Most densely shared planes
-             in A       in B  area per shared site  A's sites shared  B's sites shared
-        (3 -2 -1)   (2 -3 1)              1.871 a²               all               all
-         (2 1 -3)  (3 -1 -2)              1.871 a²               all               all
-         (1 -3 2)  (-1 -2 3)              1.871 a²               all               all
-        (5 -1 -4)  (5 -4 -1)              3.240 a²               all               all
-         (4 -5 1)   (1 -5 4)              3.240 a²               all               all
-         (1 4 -5)   (4 1 -5)              3.240 a²               all               all
-          (6 3 5)    (5 3 6)              4.183 a²               all               all
-          (5 6 3)    (6 5 3)              4.183 a²               all               all
-          (3 5 6)    (3 6 5)              4.183 a²               all               all
-
-      """
+    expected =
+      "Deviation:     0.162041598°, within the tolerance of 1°\n" + known.sigma7_bcc_9_planes
     expect run_command("near --quaternion 0.945 0.189 0.19 0.188 -t 1 -l bcc --planes 9")
       == CommandResult { stdout: expected }
   })
@@ -760,29 +639,7 @@ test "a twin's map in radians gets a warning without --radians, and its report" 
 test "a twin's Euler angles in radians get a warning without --radians, and their report"
     with scenarios {
   with_tool(() => {
-    expected = """
-      Deviation:     1.182327681°, within the tolerance of 6°
-      Class:         Σ1, 0°, quaternion 1 0 0 0
-      Shared sites:  all
-
-      Rotation from crystal A to B: 0°, quaternion 1 0 0 0
-        1  0  0
-        0  1  0
-        0  0  1
-
-      Shared cell (simple cubic with edge a, coordinates in cube edges)
-           in A     in B   length
-        [1 0 0]  [1 0 0]  1.000 a
-        [0 1 0]  [0 1 0]  1.000 a
-        [0 0 1]  [0 0 1]  1.000 a
-
-      Most densely shared planes
-           in A     in B  area per shared site  A's sites shared  B's sites shared
-        (1 0 0)  (1 0 0)              1.000 a²               all               all
-        (0 1 0)  (0 1 0)              1.000 a²               all               all
-        (0 0 1)  (0 0 1)              1.000 a²               all               all
-
-      """
+    expected = "Deviation:     1.182327681°, within the tolerance of 6°\n" + known.sigma1_sc_1_plane
     run = run_command(
       "near --euler 0.61436 0.74526 0.32114 1.58231 1.18161 0.45207 -t 6 --planes 1"
     )
@@ -963,30 +820,8 @@ test "an option isn't blamed when it has its numbers, or isn't near's, or help i
 
 test "a rotation that's almost the twin's doesn't print as 60°" with scenarios {
   with_tool(() => {
-    expected = """
-      Class:         Σ12000006000003, 60.0000° about [1 1 1], quaternion 6000003 1999999 1999999 1999999
-      Shared sites:  1/12000006000003
-
-      Rotation from crystal A to B: 60.0000° about [1 1 1], quaternion 3000000 1000001 1000001 1000001
-         7999997999999/12000006000003  -4000001999998/12000006000003   8000010000002/12000006000003
-         8000010000002/12000006000003   7999997999999/12000006000003  -4000001999998/12000006000003
-        -4000001999998/12000006000003   8000010000002/12000006000003   7999997999999/12000006000003
-
-      Shared cell (simple cubic with edge a, coordinates in cube edges)
-                         in A                   in B         length
-                      [1 1 1]                [1 1 1]        1.732 a
-        [2000001 -2000000 -1]  [-1 -2000000 2000001]  2828427.832 a
-         [2000000 1 -2000001]   [2000000 -2000001 1]  2828427.832 a
-
-      Most densely shared planes
-                               in A                         in B  area per shared site  A's sites shared  B's sites shared
-        (4000001 -1999999 -2000002)   (1999999 -4000001 2000002)        4898980.710 a²               all               all
-         (2000002 -4000001 1999999)  (-2000002 -1999999 4000001)        4898980.710 a²               all               all
-         (1999999 2000002 -4000001)  (4000001 -2000002 -1999999)        4898980.710 a²               all               all
-
-      """
     expect run_command("exact 3000000 1000001 1000001 1000001 --planes 1")
-      == CommandResult { stdout: expected }
+      == CommandResult { stdout: known.almost_twin_sc_1_plane }
   })
 }
 
