@@ -8,48 +8,10 @@ import ./model { Turn }
 import ./printout
 import ./samples
 
-fn with_tool(scene: fn()) { scenarios.run(main, autostart: false, scene) }
+pub fn with_tool(scene: fn()) { scenarios.run(main, autostart: false, scene) }
 
-fn refusal(message: Str) -> CommandResult {
+pub fn refusal(message: Str) -> CommandResult {
   CommandResult { exit_code: 2, stderr: "csl: {message} (see --help)\n" }
-}
-
-test "silicon's twin" with scenarios {
-  with_tool(() => {
-    expect run_command("exact 3 1 1 1 --lattice fcc") == CommandResult { stdout: known.twin_fcc }
-  })
-}
-
-test "each part and the lattice reach the report, and the default lattice is sc" with scenarios {
-  with_tool(() => {
-    for (option, lattice) in [
-      ("", Lattice.sc),
-      ("-l sc", :sc),
-      ("-l bcc", :bcc),
-      ("-l fcc", :fcc),
-    ] {
-      printout.expect_report_of(
-        lattice,
-        [7, -2, 5, 3],
-        run_command("exact 7 -2 5 3 {option}").stdout,
-      )
-    }
-  })
-}
-
-test "crystals that aren't rotated share every site" with scenarios {
-  with_tool(() => {
-    expect run_command("exact -2 0 0 0").stdout
-      .starts_with("Class:         Σ1, 0°, quaternion 1 0 0 0\nShared sites:  all\n")
-  })
-}
-
-test "a quaternion that isn't a whole-number rotation is refused" with scenarios {
-  with_tool(() => {
-    expect run_command("exact 0 0 0 0") == refusal("the quaternion can't be zero")
-    expect run_command("exact 1.5 0 0 1") == refusal("W must be a whole number")
-    expect run_command("exact 3 1 1") == refusal("too few arguments for W X Y Z: expected 4")
-  })
 }
 
 test "a measured twin gets its deviation, and then the exact twin's report" with scenarios {
@@ -225,122 +187,6 @@ test "Euler angles out of range, and radians without them, are refused" with sce
       == refusal("--euler: must be from -6.3 to 6.3 radians")
     for rotation in ["--angle 1 --axis 1 0 0", "--quaternion 1 0 0 0"] {
       expect run_command("near -t 1 --radians {rotation}") == refusal("--radians needs --euler")
-    }
-  })
-}
-
-test "twelve planes reach (5 4 2) on silicon's Σ9" with scenarios {
-  with_tool(() => {
-    expect run_command("exact 4 1 1 0 --lattice fcc --planes 12")
-      == CommandResult { stdout: known.sigma9_fcc_12_planes }
-  })
-}
-
-test "one plane gets columns that are only as wide as it needs" with scenarios {
-  with_tool(() => {
-    (other_sections, _) = split_at_planes(known.twin_fcc)
-    planes = """
-      Most densely shared planes
-           in A     in B  area per shared site  A's sites shared  B's sites shared
-        (1 1 1)  (1 1 1)              0.433 a²               all               all
-
-      """
-    expect run_command("exact 3 1 1 1 -l fcc --planes 1")
-      == CommandResult { stdout: other_sections + planes }
-  })
-}
-
-test "ten planes are listed for a class with no symmetry" with scenarios {
-  with_tool(() => {
-    expect run_command("exact 9 3 2 1 --planes 10")
-      == CommandResult { stdout: known.sigma95c_sc_10_planes }
-  })
-}
-
-test "a measured angle and axis can have three planes" with scenarios {
-  with_tool(() => {
-    lines = known.sigma9_fcc_12_planes.lines()
-    without_last_nine = lines[..lines.size - 9].join("\n")
-    expected = "Deviation:     0.695937053°, within the tolerance of 2°\n{without_last_nine}\n"
-    expect run_command("near --angle 38.5 --axis 1 1 0.02 -t 2 -l fcc --planes 3")
-      == CommandResult { stdout: expected }
-  })
-}
-
-test "a measured quaternion can have nine planes" with scenarios {
-  with_tool(() => {
-    expected =
-      "Deviation:     0.162041598°, within the tolerance of 1°\n" + known.sigma7_bcc_9_planes
-    expect run_command("near --quaternion 0.945 0.189 0.19 0.188 -t 1 -l bcc --planes 9")
-      == CommandResult { stdout: expected }
-  })
-}
-
-// A report's other sections, and its table of planes with the padding left out.
-fn split_at_planes(report: Str) -> (Text, List<Text>) {
-  (others, some(planes)) = report.cut_text("Most densely shared planes\n") else panic("no planes")
-  (others, planes.lines().map(line => line.words().list().join(" ")))
-}
-
-// Rule 9 of NOTES.md.
-test "--planes changes only where the table ends, however the rotation is given" with scenarios {
-  rotation = each(
-    "exact 7 -2 5 3",
-    "near --angle 38.5 --axis 1 1 0.02 -t 2",
-    "near --quaternion 0.945 0.189 0.19 0.188 -t 1",
-    "near --euler 35.20 42.70 18.40 89.95 65.32 20.90 -t 2",
-    "near --euler 0.6 0.7 0.3 1.6 1.2 0.5 --radians -t 0.1",
-  )
-  command = "{rotation} -l {each(Lattice.all).name}"
-  with_tool(() => {
-    plain = run_command(command)
-    expect run_command("{command} --planes 6") == plain
-    expect run_command("--planes 6 {command}") == plain
-
-    (plain_others, _) = split_at_planes(plain.stdout)
-    var shorter = List<Text>()
-    for count in [1, 2, 6, 7, 31, 100] {
-      (others, lines) = split_at_planes(run_command("{command} --planes {count}").stdout)
-      expect others == plain_others
-      expect lines[1..].size >= count and lines.first_items(shorter.size) == shorter
-      shorter = lines
-    }
-  })
-}
-
-test "--planes is refused unless it's a whole number from 1 to 100" with scenarios {
-  with_tool(() => {
-    for command in ["exact 3 1 1 1", "near --angle 60 --axis 1 1 1 -t 1"] {
-      for count in ["0", "-1", "101"] {
-        expect run_command("{command} --planes {count}")
-          == refusal("--planes: must be from 1 to 100")
-      }
-
-      for count in ["2.5", "1e1", "six", ""] {
-        expect run_command("{command} --planes={count}") == refusal("--planes has to be an integer")
-      }
-
-      // This is 6 more than 2⁶⁴.
-      expect run_command("{command} --planes 18446744073709551622")
-        == refusal("--planes is out of range")
-      expect run_command("{command} --planes") == refusal("--planes needs a value after it: N")
-    }
-  })
-}
-
-test "a map refuses --planes, even for the usual six" with scenarios {
-  with_tool(() => {
-    for command in ["map - --planes 3", "map - --planes 6", "--planes 3 map -"] {
-      expect run_command(command, input: "grain a 0 0 0\ngrain b 3 0 0\nboundary a b\n")
-        == refusal("--planes is only for exact and near")
-    }
-  })
-}
-
-test "the help describes --planes" with scenarios {
-  with_tool(() => {
-    for command in ["", "exact", "near"] {
-      expect run_command("{command} --help").stdout.contains("--planes N")
     }
   })
 }
@@ -815,29 +661,6 @@ test "an option isn't blamed when it has its numbers, or isn't near's, or help i
     expect run_command("exact 3 1 1 1 --axis 1") == refusal("unknown option --axis")
     expect run_command("map -- --euler") == map_refusal(`"--euler": no such file or folder`)
     expect run_command("near --help --axis 1") == run_command("near --help")
-  })
-}
-
-test "a rotation that's almost the twin's doesn't print as 60°" with scenarios {
-  with_tool(() => {
-    expect run_command("exact 3000000 1000001 1000001 1000001 --planes 1")
-      == CommandResult { stdout: known.almost_twin_sc_1_plane }
-  })
-}
-
-test "a rotation that's almost no turn doesn't print as 0°" with scenarios {
-  with_tool(() => {
-    lines = run_command("exact 1000000000000000 1 0 0 --planes 1").stdout.lines()
-    description = "0.000000000° about [1 0 0], quaternion 1000000000000000 1 0 0"
-    expect lines[0] == "Class:         Σ1000000000000000000000000000001, {description}"
-    expect lines[3] == "Rotation from crystal A to B: {description}"
-  })
-}
-
-test "a rounded angle keeps a last place of zero" with scenarios {
-  with_tool(() => {
-    expect run_command("exact 51 7 5 5").stdout.lines()[0]
-      == "Class:         Σ675, 22.0790° about [7 5 5], quaternion 51 7 5 5"
   })
 }
 
