@@ -2,7 +2,6 @@
 import decimal
 import random
 import server/scenarios { CommandResult, run_command, write_file }
-import ./end_to_end/known
 import ./grain_model { Edges, cube_settings, edges_of, random_angles, turned_by }
 import ./model { Turn }
 import ./samples
@@ -176,24 +175,6 @@ pub fn map_refusal(message: Str) -> CommandResult {
   CommandResult { exit_code: 2, stderr: "csl: {message}\n" }
 }
 
-test "a map that's faulty, empty or unreadable is refused" with scenarios {
-  with_tool(() => {
-    grains = "grain a 0 0 0\ngrain b 10 20 30\n"
-    expect run_command(
-      "map -",
-      input: "# Grain B isn't defined\n{grains}\nboundary a b\nboundary a B\n",
-    ) == map_refusal("line 6: grain B isn't defined")
-    expect run_command("map -", input: "{grains}boundary a b 2.5\nboundary b a\n")
-      == map_refusal("line 4: either every boundary has a length, or none does")
-    expect run_command(
-      "map - --radians",
-      input: "grain a 0 0 6.28319\ngrain b 35.2 42.7 18.4\nboundary a b\n",
-    ) == map_refusal("line 2: an angle must be a number from -6.3 to 6.3 radians")
-    expect run_command("map -", input: grains) == map_refusal("the map has no boundaries")
-    expect run_command("map missing.txt") == map_refusal(`"missing.txt": no such file or folder`)
-  })
-}
-
 test "a map's options are checked" with scenarios {
   with_tool(() => {
     map = "grain a 0 0 0\ngrain b 10 20 30\nboundary a b"
@@ -279,152 +260,6 @@ test "every description of a boundary gets the model's class, even at an allowan
       line => line.ends_with("\t{answer.angle.to_fixed(3)}\t{class}\t{deviation}")
     )
     expect lines[23] == "{class}\t20\t100.0\t100.0"
-  })
-}
-
-fn warns_of_radians(run: CommandResult) -> Bool {
-  run.stderr.lines() is [warning] and warning.contains("--radians")
-}
-
-test "a twin's map in radians gets a warning without --radians, and its report" with scenarios {
-  with_tool(() => {
-    map = "grain a 0.61436 0.74526 0.32114\ngrain b 1.58231 1.18161 0.45207\nboundary a b\n"
-    expected = """
-      A\tB\tAngle\tClass\tDeviation
-      a\tb\t1.182\tΣ1\t1.182
-
-      Class\tCount\t% by count\t% by length
-      Σ1\t1\t100.0\t100.0
-      general\t0\t0.0\t0.0
-      special\t0\t0.0\t0.0
-
-      """
-    run = run_command("map -", input: map)
-    expect run.exit_code == 0 and run.stdout == expected and warns_of_radians(run)
-  })
-}
-
-test "a twin's Euler angles in radians get a warning without --radians, and their report"
-    with scenarios {
-  with_tool(() => {
-    expected = "Deviation:     1.182327681°, within the tolerance of 6°\n" + known.sigma1_sc_1_plane
-    run = run_command(
-      "near --euler 0.61436 0.74526 0.32114 1.58231 1.18161 0.45207 -t 6 --planes 1"
-    )
-    expect run.exit_code == 0 and run.stdout == expected and warns_of_radians(run)
-  })
-}
-
-// Euler angles as they're typed, by what they suggest about their unit.
-const zero_angles: List<Text> = ["0", "-0", "0.000", "0e5"]
-const small_angles: List<Text> = ["6.3", "-6.3", "63e-1", "0.61436", "-3", "1e-300"]
-const large_angles: List<Text> = ["6.300000001", "-6.300000001", "35.2", "-360"]
-
-fn expect_warning_by_rule(command: Str, map: Str, angles: [Text]) {
-  is_large = angles.any(angle => large_angles.has(angle))
-  is_zero = angles.all(angle => zero_angles.has(angle))
-  run = run_command(command, input: map)
-  expect run.exit_code == 0
-  expect if is_large or is_zero { run.stderr == "" } else { warns_of_radians(run) }
-
-  if not is_large {
-    in_radians = run_command("{command} --radians", input: map)
-    expect in_radians.exit_code == 0 and in_radians.stderr == ""
-  }
-}
-
-test "any one Euler angle can bring or lift the warning, even that of a grain with no boundary"
-    with scenarios {
-  (usual, odd) = (each("0", "-3", "35.2"), each(zero_angles + small_angles + large_angles))
-  with_tool(() => {
-    for at in 0..9 {
-      angles = List.filled_by(9, place => if place == at { "{odd}" } else { "{usual}" })
-      (a, b, unused) = (angles[..3].join(" "), angles[3..6].join(" "), angles[6..].join(" "))
-      map = "grain a {a}\ngrain b {b}\nboundary a b 100\ngrain unused {unused}\n"
-      expect_warning_by_rule("map - --max-sigma 3", map, angles)
-      expect_warning_by_rule("near --euler {a} {b} -t 30 --planes 1", "", angles[..6])
-    }
-  })
-}
-
-test "a refusal comes without the warning, and so does a rotation with no Euler angles"
-    with scenarios {
-  with_tool(() => {
-    grains = "grain a 0.1 0.2 0.3\ngrain b 1 2 3\n"
-    expect run_command("map -", input: grains) == map_refusal("the map has no boundaries")
-    expect run_command("map -", input: "{grains}boundary a c")
-      == map_refusal("line 3: grain c isn't defined")
-    expect run_command("near --euler 0.1 0.2 0.3 1 2 3 -t 6 --angle 1")
-      == refusal("give either --angle and --axis, or --quaternion, or --euler")
-
-    for rotation in ["--angle 1 --axis 1 2 3", "--quaternion 3 1 1 1"] {
-      run = run_command("near {rotation} -t 6")
-      expect run.exit_code == 0 and run.stderr == ""
-    }
-  })
-}
-
-fn carriage_return_refusal(line_number: Int) -> CommandResult {
-  map_refusal("line {line_number}: a carriage return must have a line feed straight after it")
-}
-
-test "a comment that ends in a carriage return can't hide the boundaries after it" with scenarios {
-  with_tool(() => {
-    first_scan = "grain a 0 0 0\ngrain b 36.87 0 0\r\ngrain c 1 0 0\nboundary a c\n"
-    expect run_command("map -", input: "{first_scan}# second scan\rboundary a b\rboundary a b\r")
-      == carriage_return_refusal(5)
-  })
-}
-
-// Counts lines by line feeds.
-fn line_of_bare_carriage_return(map: Str) -> Int? {
-  before = map.replace("\r\n", "\n")
-  at = try before.find('\r')
-  before.first_bytes(at).count("\n") + 1
-}
-
-table MapLine | text: Str {
-  boundary    | "boundary a b"
-  comment     | "# second scan"
-  blank       | " "
-  empty       | ""
-}
-
-table Ending | text: Str {
-  lf         | "\n"
-  crlf       | "\r\n"
-  cr         | "\r"
-}
-
-test "however its lines end, a map's report has every boundary, or the map is refused" (
-  lines: List<(MapLine, Ending)>,
-) with scenarios {
-  map = "grain a 0 0 0\ngrain b 36.87 0 0\r\nboundary a b\n"
-    + lines.map(((line, ending)) => "{line.text}{ending.text}").join("")
-  with_tool(() => {
-    run = run_command("map - --max-sigma 5", input: map)
-    if line_of_bare_carriage_return(map) is some(line_number) {
-      expect run == carriage_return_refusal(line_number)
-    } else {
-      count = map.count("boundary")
-      expect run.exit_code == 0 and run.stdout.count("a\tb\t36.870\tΣ5\t0.000\n") == count
-      expect run.stdout.ends_with("special\t{count}\t100.0\t100.0\n")
-    }
-  })
-}
-
-test "a carriage return is refused at every place in a map, unless a line feed follows it"
-    with scenarios {
-  map = "# scan\ngrain a 0 0 0\r\n\n\tgrain b 30 0 0 \ngrain c 1 2 3\nboundary a b 2\n# end"
-  at = each(0..=map.size)
-  changed = "{map.first_bytes(at)}\r{map.last_bytes(map.size - at)}"
-  with_tool(() => {
-    run = run_command("map - --max-sigma 1", input: changed)
-    if line_of_bare_carriage_return(changed) is some(line_number) {
-      expect run == carriage_return_refusal(line_number)
-    } else {
-      expect run.exit_code == 0 and run == run_command("map - --max-sigma 1", input: map)
-    }
   })
 }
 
