@@ -39,6 +39,18 @@ test "crystals that aren't rotated share every site" {
   })
 }
 
+test "a quaternion is reported as it was entered, even if it's negative and not in lowest terms" {
+  with_tool(() => {
+    expect run_command("exact -6 0 2 0 -l bcc") == CommandResult { stdout: known.sigma5_bcc }
+  })
+}
+
+test "a Σ with more classes than letters is named without one" {
+  with_tool(() => {
+    expect run_command("-l fcc exact 32 13 11 6") == CommandResult { stdout: known.sigma675_fcc }
+  })
+}
+
 // Printed angles
 
 test "a rotation that's almost the twin's doesn't print as 60°" {

@@ -137,6 +137,38 @@ test "turns about a cube axis are matched up to the edges of Brandon's allowance
 
 // Rules 4 and 6 to 8 of NOTES.md, from the text that's typed, on both sides of the margin that
 // README.md states.
+test "a dead heat goes to the earlier letter, and a boundary just beside it to the nearer class" {
+  with_tool(() => {
+    map = """
+      \u{feff}# A dead heat of two classes, and a boundary just to each side of it
+      grain o 0 0 0
+      grain tie 35.264389682754654 33.1010489477274 324.73561031724535
+      grain nearer_a 35.269026 33.100075 324.730974
+      grain nearer_b 35.259758 33.102022 324.740242
+      boundary o tie 1
+      boundary tie o 2
+      boundary o nearer_a 4
+      boundary o nearer_b 9
+
+      """
+    expected = """
+      A\tB\tAngle\tClass\tDeviation
+      o\ttie\t33.101\tΣ27a\t5.623
+      tie\to\t33.101\tΣ27a\t5.623
+      o\tnearer_a\t33.100\tΣ27a\t5.621
+      o\tnearer_b\t33.102\tΣ27b\t5.621
+
+      Class\tCount\t% by count\t% by length
+      Σ27a\t3\t75.0\t43.8
+      Σ27b\t1\t25.0\t56.3
+      general\t0\t0.0\t0.0
+      special\t4\t100.0\t100.0
+
+      """
+    expect run_command("map - -t 5.64", input: map) == CommandResult { stdout: expected }
+  })
+}
+
 test "every description of a boundary gets the model's class, even at an allowance's edge" (
   seed: u32,
   unit: Unit,

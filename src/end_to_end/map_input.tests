@@ -48,6 +48,13 @@ test "a map that's faulty, empty or unreadable is refused" {
   })
 }
 
+test "a line that can't be read is named ahead of an unknown grain above it" {
+  with_tool(() => {
+    expect run_command("map -", input: "boundary a c\ngrain a 0 0 0\ngrain b 30 0 0\ngrain c 1 2\n")
+      == map_refusal("line 4: expected 'grain NAME PHI1 PHI PHI2' or 'boundary NAME NAME [LENGTH]'")
+  })
+}
+
 // Line endings
 
 test "a comment that ends in a carriage return can't hide the boundaries after it" {

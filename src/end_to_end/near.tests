@@ -31,8 +31,12 @@ test "a measured twin gets its deviation, and then the exact twin's report" {
 test "a twin that's just inside Brandon's tolerance of 15°/√3 is matched" {
   with_tool(() => {
     limit = "8.660254037844386"
-    expect run_command("near --angle 68.6602540378 --axis 1 1 1 -t {limit} -l fcc").stdout
-      == "Deviation:     {limit}°, within the tolerance of {limit}°\n{known.twin_fcc}"
+    for (option, report) in [("", known.twin_sc), ("-l fcc", known.twin_fcc)] {
+      expect run_command("near --angle 68.6602540378 --axis 1 1 1 -t {limit} {option}")
+        == CommandResult {
+          stdout: "Deviation:     {limit}°, within the tolerance of {limit}°\n{report}",
+        }
+    }
   })
 }
 
@@ -41,6 +45,15 @@ test "a twin that's just outside the tolerance isn't matched, however it's descr
     for angle in ["61.0000000004", "61.0000000005", "181.0000000005"] {
       expect run_command("near --angle {angle} --axis 1 1 1 -t 1").stdout.lines()[1]
         == "Class:         Σ919v, 58.1099° about [1 1 1], quaternion 53 17 17 17"
+    }
+  })
+}
+
+test "a dead heat of Σ27a and Σ27b goes to Σ27a" {
+  with_tool(() => {
+    tie = "35.264389682754654 33.1010489477274 324.73561031724535"
+    expect run_command("near --euler 0 0 0 {tie} -t 5.64") == CommandResult {
+      stdout: "Deviation:     5.623482894°, within the tolerance of 5.64°\n{known.sigma27a_sc}",
     }
   })
 }

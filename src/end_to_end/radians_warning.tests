@@ -55,6 +55,24 @@ test "a twin's Euler angles in radians get a warning without --radians, and thei
   })
 }
 
+test "a grain with no boundary can bring the warning by itself" {
+  with_tool(() => {
+    map = "grain a 0 0 0\ngrain b 0 0 0\nboundary a b\ngrain unused 0 -6.3 0\n"
+    expected = """
+      A\tB\tAngle\tClass\tDeviation
+      a\tb\t0.000\tΣ1\t0.000
+
+      Class\tCount\t% by count\t% by length
+      Σ1\t1\t100.0\t100.0
+      general\t0\t0.0\t0.0
+      special\t0\t0.0\t0.0
+
+      """
+    run = run_command("map -", input: map)
+    expect run.exit_code == 0 and run.stdout == expected and warns_of_radians(run)
+  })
+}
+
 test "any one Euler angle can bring or lift the warning, even that of a grain with no boundary" {
   (usual, odd) = (each("0", "-3", "35.2"), each(zero_angles + small_angles + large_angles))
   with_tool(() => {

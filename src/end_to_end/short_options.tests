@@ -27,6 +27,13 @@ test "an axis or Euler angles that are short of numbers get the blame" {
   })
 }
 
+test "a short option is refused even if it's given again in full" {
+  with_tool(() => {
+    expect run_command("near --angle 60 --axis 1 1 -lfcc --axis 1 1 1 -t 2")
+      == refusal("--axis takes 3 numbers, with spaces between them: U V W")
+  })
+}
+
 test "an option that's short of numbers is named with what it takes, wherever it stands" {
   others = ["-l fcc", "near", "--angle 60", "-t 2", "--radians", "--planes=1", "--axis 1 1 1"]
   (place, not_a_number) = (each(0..=others.size), each("", "1,1,1", "--"))
