@@ -1,4 +1,6 @@
 // Reads a measured map of grains and the boundaries between them.
+import io
+import ./euler { EulerReader }
 import ./length { Length }
 import ./measured { Measured, Unit }
 
@@ -42,24 +44,27 @@ fn Fault.message(self) -> LogLine {
   }
 }
 
+// Returns the boundaries in input order. It reads standard input if there's no path.
+pub fn read_boundaries(path: Path?, edit euler: EulerReader) -> List<Boundary> {
+  var map = GrainMap {}
+  io.reader_or_stdin(path).each_line(line => map.add_line(line, edit euler))
+  map.boundaries()
+}
+
 // A boundary as it was typed. Its grains may be defined further down.
 data Listed { line_number: Int, a: Text, b: Text, length: Length? }
 
 // The lines that have been read so far.
-pub type GrainMap {
-  unit: Unit,
+type GrainMap {
   line_count: Int = 0,
   grains: Map<Text, Measured> = Map(),
-  angles: List<F64> = [],  // Every grain's Euler angles, as they were typed.
   listed: List<Listed> = [],
 }
 
 const separators = ascii_set(" \t")
 
-pub fn GrainMap.new(unit: Unit) -> GrainMap { GrainMap { unit } }
-
 // Takes the next line, without its LF or CRLF.
-pub fn GrainMap.add_line(edit self, line: [u8]) {
+fn GrainMap.add_line(edit self, line: [u8], edit euler: EulerReader) {
   @line_count += 1
 
   // Comments are checked too, since what looks like the next line would be part of the comment.
@@ -67,13 +72,15 @@ pub fn GrainMap.add_line(edit self, line: [u8]) {
 
   content = line.trim_chars(separators)
   if content.is_empty() or content.starts_with("#") { return }
-  @add_fields(content) catch Fault(fault) { fail Refusal.faulty_line(@line_count, fault) }
+  @add_fields(content, edit euler) catch Fault(fault) {
+    fail Refusal.faulty_line(@line_count, fault)
+  }
 }
 
-fn GrainMap.add_fields(edit self, line: [u8]) {
+fn GrainMap.add_fields(edit self, line: [u8], edit euler: EulerReader) {
   text = line.utf8() else fail Fault.not_utf8
   match text.split_in(separators).filter(field => not field.is_empty()) {
-    ["grain", name, first, tilt, last] => @add_grain(name, [first, tilt, last])
+    ["grain", name, first, tilt, last] => @add_grain(name, [first, tilt, last], edit euler)
     ["boundary", a, b] => @add_boundary(a, b, none)
     ["boundary", a, b, length] =>
       @add_boundary(a, b, Length.read(length) else fail Fault.bad_length)
@@ -81,16 +88,15 @@ fn GrainMap.add_fields(edit self, line: [u8]) {
   }
 }
 
-fn GrainMap.add_grain(edit self, name: Str, fields: [Str; 3]) {
+fn GrainMap.add_grain(edit self, name: Str, fields: [Str; 3], edit euler: EulerReader) {
   var angles = [0.0; 3]
   for at, field in fields {
-    angles[at] = field.to_float() else fail Fault.bad_angle(@unit)
+    angles[at] = field.to_float() else fail Fault.bad_angle(euler.unit)
   }
 
-  orientation = Measured.from_euler(angles, @unit) else fail Fault.bad_angle(@unit)
+  orientation = euler.orientation(angles) else fail Fault.bad_angle(euler.unit)
   if @grains.has(name) { fail Fault.second_definition(name) }
   @grains[name] = orientation
-  @angles.extend(angles)
 }
 
 fn GrainMap.add_boundary(edit self, a: Str, b: Str, take length: Length?) {
@@ -102,8 +108,8 @@ fn GrainMap.add_boundary(edit self, a: Str, b: Str, take length: Length?) {
   @listed.push(Listed { line_number: @line_count, a, b, length })
 }
 
-// The boundaries in input order, once every line has been added.
-pub fn GrainMap.boundaries(self) -> List<Boundary> {
+// Call this once every line has been added.
+fn GrainMap.boundaries(self) -> List<Boundary> {
   if @listed.is_empty() { fail Refusal.no_boundaries }
   @listed.map(listed => {
     Listed { line_number, a, b, length } = listed
@@ -111,8 +117,6 @@ pub fn GrainMap.boundaries(self) -> List<Boundary> {
     Boundary { a, b, rotation, length: length else Length.one() }
   })
 }
-
-pub fn GrainMap.has_doubtful_unit(self) -> Bool { @unit.is_doubtful_for(@angles) }
 
 fn GrainMap.orientation(self, name: Str, line_number: Int) -> Measured {
   @grains.get(name) else fail Refusal.faulty_line(line_number, :unknown_grain(name))

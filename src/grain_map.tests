@@ -1,6 +1,6 @@
 fn boundaries_of(text: [u8]) -> List<Boundary> {
-  var map = GrainMap(:degrees)
-  for line in text.split('\n') { map.add_line(line) }
+  var map = GrainMap {}, euler = EulerReader(:degrees)
+  for line in text.split('\n') { map.add_line(line, edit euler) }
   map.boundaries()
 }
 

@@ -4,7 +4,8 @@ import cli
 import io
 import ./catalog { Catalog, Criterion, MaxSigma }
 import ./crystal { Lattice }
-import ./grain_map { Boundary, GrainMap }
+import ./euler { EulerReader }
+import ./grain_map
 import ./measured { Invalid, Measured, Unit }
 import ./planes { PlaneCount }
 import ./quaternion { Quaternion }
@@ -111,7 +112,7 @@ fn check_number_lists(arguments: [Setting]) {
   }
 }
 
-fn Measurement.rotation(self) -> Measured {
+fn Measurement.rotation(self, edit euler: EulerReader) -> Measured {
   if @radians and @euler is none { fail cli.invalid("csl", "--radians needs --euler") }
   match (@angle, @axis, @quaternion, @euler) {
     (some(angle), some((u, v, w)), none, none) => {
@@ -119,24 +120,25 @@ fn Measurement.rotation(self) -> Measured {
     }
     (none, none, some((w, x, y, z)), none) => Measured.from_quaternion(direction([w, x, y, z]))
     (none, none, none, some((a1, a, a2, b1, b, b2))) => {
-      unit = angle_unit(@radians)
-      orientation([a1, a, a2], unit).turn_to(orientation([b1, b, b2], unit))
+      grain_a = orientation([a1, a, a2], edit euler)
+      grain_a.turn_to(orientation([b1, b, b2], edit euler))
     }
     else => fail cli.invalid("csl", "give either --angle and --axis, or --quaternion, or --euler")
   }
 }
 
-fn Measurement.has_doubtful_unit(self) -> Bool {
-  (a1, a, a2, b1, b, b2) = @euler else return false
-  angle_unit(@radians).is_doubtful_for([a1, a, a2, b1, b, b2])
-}
+fn Command.euler_unit(self) -> Unit {
+  is_radians = match self {
+    :exact(_, _, _, _) => false
+    :near(measurement) => measurement.radians
+    :map(_, matching) => matching.radians
+  }
 
-fn angle_unit(is_radians: Bool) -> Unit {
   if is_radians { :radians } else { :degrees }
 }
 
-fn orientation(angles: [F64; 3], unit: Unit) -> Measured {
-  Measured.from_euler(angles, unit) else fail cli.invalid("csl", "--euler: must be {unit.range}")
+fn orientation(angles: [F64; 3], edit euler: EulerReader) -> Measured {
+  euler.orientation(angles) else fail cli.invalid("csl", "--euler: must be {euler.unit.range}")
 }
 
 // The smallest floats have few digits, so reading them may have changed the parts' ratios.
@@ -159,30 +161,44 @@ fn Matching.catalog(self) -> Catalog {
   Catalog(criterion, @max_sigma)
 }
 
-// Reads standard input if there's no path. It also returns whether the unit is doubtful.
-fn read_boundaries(path: Path?, unit: Unit) -> (List<Boundary>, Bool) {
-  var map = GrainMap(unit)
-  io.reader_or_stdin(path).each_line(line => map.add_line(line))
-  (map.boundaries(), map.has_doubtful_unit())
+fn main() -> u8 {
+  run(read_options()) catch e {
+    match e {
+      cli.Error(usage) => cli.report(usage)
+      io.Error(unreadable) => io.report(2, "csl: {unreadable}")
+      grain_map.Refusal(refusal) => io.report(2, "csl: {refusal}")
+    }
+  }
 }
 
-data Output { report: Text, has_doubtful_unit: Bool = false }
+// Returns the exit code.
+fn run(options: Options) -> u8 {
+  var euler = EulerReader(options.command.euler_unit())
+  code = print_report(report_for(options, edit euler))
 
-fn run(options: Options) -> Output {
+  // This comes last, so that a long report doesn't scroll it away.
+  if euler.suspects_radians() {
+    Log.line("csl: warning: these Euler angles look like radians. If they are, add --radians")
+  }
+
+  code
+}
+
+fn report_for(options: Options, edit euler: EulerReader) -> Text {
   plane_count = options.planes else default_plane_count
   match options.command {
     :exact(w, x, y, z) => {
       rotation = Quaternion { w: w.number, x: x.number, y: y.number, z: z.number }
       if rotation.is_zero() { fail cli.invalid("csl", Invalid.zero_quaternion.message) }
-      Output { report: report.exact(options.lattice, rotation, plane_count) }
+      report.exact(options.lattice, rotation, plane_count)
     }
     :near(measurement) => {
-      rotation = measurement.rotation() catch Invalid(why) { fail cli.invalid("csl", why.message) }
-      found = search.simplest_match(rotation, measurement.tolerance)
-      Output {
-        report: report.near(options.lattice, found, measurement.tolerance, plane_count),
-        has_doubtful_unit: measurement.has_doubtful_unit(),
+      rotation = measurement.rotation(edit euler) catch Invalid(why) {
+        fail cli.invalid("csl", why.message)
       }
+
+      found = search.simplest_match(rotation, measurement.tolerance)
+      report.near(options.lattice, found, measurement.tolerance, plane_count)
     }
     :map(file, matching) => {
       if options.planes is not none {
@@ -190,29 +206,9 @@ fn run(options: Options) -> Output {
       }
 
       catalog = matching.catalog()
-      (boundaries, has_doubtful_unit) = read_boundaries(file.path(), angle_unit(matching.radians))
-      Output { report: report.map(catalog, boundaries), has_doubtful_unit }
+      report.map(catalog, grain_map.read_boundaries(file.path(), edit euler))
     }
   }
-}
-
-fn main() -> u8 {
-  output = run(read_options()) catch e {
-    return match e {
-      cli.Error(usage) => cli.report(usage)
-      io.Error(unreadable) => io.report(2, "csl: {unreadable}")
-      grain_map.Refusal(refusal) => io.report(2, "csl: {refusal}")
-    }
-  }
-
-  code = print_report(output.report)
-
-  // This comes last, so that a long report doesn't scroll it away.
-  if output.has_doubtful_unit {
-    Log.line("csl: warning: these Euler angles look like radians. If they are, add --radians")
-  }
-
-  code
 }
 
 fn print_report(text: Str) -> u8 {

@@ -19,14 +19,6 @@ pub table Unit | limit: F64 | range: LogLine {
   radians      | 6.3        | "from -6.3 to 6.3 radians"
 }
 
-// Whether Euler angles that were read in this unit were probably meant as radians. It's a guess,
-// since the numbers can't settle their unit.
-pub fn Unit.is_doubtful_for(self, angles: [F64]) -> Bool {
-  self is :degrees
-    and angles.all(angle => angle.abs() <= Unit.radians.limit)
-    and angles.any(angle => angle != 0.0)
-}
-
 // A bound in degrees on the floats' own error in an angle. Without an allowance for it, it would
 // decide whether 61° is within 1° of 60°, and which way 1.0005° rounds.
 pub const max_error = 1e-12
