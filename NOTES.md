@@ -1,5 +1,10 @@
 # Notes
 
+## Open questions
+- Should `map near --axis 1`, whose file is named `near`, be refused with "unknown option --axis"?
+  Today it says that `--axis` takes 3 numbers, as does any refused line with a short option and the
+  word `near`. Changing `Parsed.may_be_near` would mend that, but would change a refusal's wording.
+
 ## Rules that must always hold
 The tests cite these by number.
 
@@ -25,7 +30,8 @@ The tests cite these by number.
 - `--lattice` and `--planes` may come before or after the command's name.
 - A repeated option takes its last value.
 - An option of `near` that's short of numbers is refused, even if it's given again in full, and is
-  named ahead of any other fault. To `exact` and `map` it's just an unknown option.
+  named ahead of any other fault. To `exact` and `map` it's just an unknown option, apart from the
+  case in the open question.
 - A tolerance is from 0.000001° to 180°. Floats can't honor a much smaller one, and `exact` is the
   command for a tolerance of zero.
 - A measured angle is from -3600° to 3600°, and a measured axis or quaternion needs a part of at

@@ -37,17 +37,27 @@ pub Part is Shown, FromText {
   fn read(text: Str) -> Part? { Part { number: try Integer.parse_decimal(text, text.size) } }
 }
 
-// The parser fills an option that's short of numbers from the arguments after it, and then blames
-// those. So that fault is named in place of any that the parser finds. Help still comes first.
+// A request for help ends the program here. Otherwise an option that's short of numbers is named
+// ahead of any fault that the parser finds.
 pub fn read_options() -> Options {
-  options = cli.read<Options>("csl") catch e {
-    check_number_lists(Env.args())
-    fail e
+  arguments = Env.args()
+  parsed = Parsed.accepted(cli.read<Options>("csl")) catch fault { Parsed.refused(fault) }
+  if parsed.may_be_near(arguments) { check_number_lists(arguments) }
+  match parsed {
+    :accepted(options) => options
+    :refused(fault) => fail fault
   }
+}
 
-  // The parser finds no fault at all if the short option is given again.
-  check_number_lists(Env.args())
-  options
+type Parsed = accepted(Options) | refused(cli.Error)
+
+// The parser may refuse a line before it reaches the command, as in `--axis 1 near`. Then the word
+// is only a hint, and all that it can change is which fault is named.
+fn Parsed.may_be_near(self, arguments: [Setting]) -> Bool {
+  match self {
+    :accepted(options) => options.command is :near(_)
+    :refused(_) => arguments.any(argument => argument == "near")
+  }
 }
 
 pub fn Command.euler_unit(self) -> Unit {

@@ -1,5 +1,5 @@
 // The refusal of an option that's short of numbers, such as `--axis 1 1`.
-import server/scenarios { run_command }
+import server/scenarios { run_command, write_file }
 import ../main { map_refusal, refusal, with_tool }
 
 with scenarios
@@ -15,7 +15,7 @@ fn options_of_several_values() -> List<(Text, List<Text>)> {
     .map(words => (words[0], copy words[1..]))
 }
 
-test "an axis or Euler angles that are short of numbers get the blame" {
+test "an axis, Euler angles or a quaternion that are short of numbers get the blame" {
   with_tool(() => {
     for axis in ["1,1,1", "1 1"] {
       expect run_command("near --angle 60 --axis {axis} -t 2")
@@ -24,6 +24,8 @@ test "an axis or Euler angles that are short of numbers get the blame" {
 
     expect run_command("near --euler 35.20 -42.70 18.40 89.95 65.32 -t 2")
       == refusal("--euler takes 6 numbers, with spaces between them: A1 A A2 B1 B B2")
+    expect run_command("near --quaternion 3 1 1 -t 2")
+      == refusal("--quaternion takes 4 numbers, with spaces between them: W X Y Z")
   })
 }
 
@@ -64,5 +66,17 @@ test "an option isn't blamed when it has its numbers, or isn't near's, or help i
     expect run_command("exact 3 1 1 1 --axis 1") == refusal("unknown option --axis")
     expect run_command("map -- --euler") == map_refusal(`"--euler": no such file or folder`)
     expect run_command("near --help --axis 1") == run_command("near --help")
+  })
+}
+
+test "a map whose file is named near is still a map" {
+  with_tool(() => {
+    write_file("near", "grain a 0 0 0\ngrain b 30 0 0\nboundary a b\n")
+    expect run_command("map near").exit_code == 0
+    expect run_command("map near --axis 1 1 1") == refusal("unknown option --axis")
+
+    // This wording is the open question in NOTES.md.
+    expect run_command("map near --axis 1")
+      == refusal("--axis takes 3 numbers, with spaces between them: U V W")
   })
 }
