@@ -4,7 +4,7 @@
 // listed once.
 import big { Integer }
 import ./class { Class, classes_with }
-import ./measured { Measured, deviation_places }
+import ./measured { Measured, capped_deviation }
 import ./quaternion { Quaternion }
 import ./search { Tolerance }
 import ./symmetry
@@ -78,12 +78,11 @@ pub fn Catalog.new(criterion: Criterion, max_sigma: MaxSigma) -> Catalog {
   Catalog { entries }
 }
 
-// `angle` is the boundary's smallest turn, in degrees. Neither it nor a fit's deviation is rounded.
-// A general boundary has no fit.
+// `angle` is the boundary's smallest turn, in degrees and unrounded. A general boundary has no fit.
 pub data Verdict { angle: F64, fit: Fit? }
 
 // `at` is the class's position in the catalog.
-pub data Fit { at: Size, deviation: F64 }
+pub data Fit { at: Size, true_deviation: F64 }
 
 spec fn Entry.admits(self, smallest: Measured) -> Bool {
   any parts in @descriptions { smallest.is_within(@allowance, parts) }
@@ -106,7 +105,7 @@ pub fn Catalog.classify(self, boundary: Measured) -> Verdict {
   claim @agrees_with(result.fit, boundary.disorientation())
 
   smallest = boundary.disorientation()
-  Verdict { angle: smallest.degrees_to([1, 0, 0, 0]), fit: @best_fit(smallest) }
+  Verdict { angle: smallest.true_deviation([1, 0, 0, 0]), fit: @best_fit(smallest) }
 }
 
 // The lowest Σ wins, and then the nearest. A dead heat goes to the earlier letter, as in `near`.
@@ -118,7 +117,7 @@ fn Catalog.best_fit(self, smallest: Measured) -> Fit? {
     if best is some(fit) and @entries[fit.at].sigma < entry.sigma { break }
     for parts in entry.descriptions {
       if not smallest.is_within(entry.allowance, parts) { continue }
-      candidate = Fit { at, deviation: smallest.degrees_to(parts) }
+      candidate = Fit { at, true_deviation: smallest.true_deviation(parts) }
       if best is some(fit) and not candidate.is_nearer_than(fit, entry.allowance) { continue }
       best = candidate
     }
@@ -127,13 +126,9 @@ fn Catalog.best_fit(self, smallest: Measured) -> Fit? {
   best
 }
 
-// Two classes are compared as `near` compares them, so that floats can't decide a dead heat. Two
-// descriptions of one class aren't, since the nearer has its true deviation.
+// Only two classes can be in a dead heat. Of two descriptions of one class, the nearer always wins,
+// so that the fit has the class's true deviation.
 fn Fit.is_nearer_than(self, other: Fit, allowance: F64) -> Bool {
-  if @at == other.at { return @deviation < other.deviation }
-  @rounded(allowance) < other.rounded(allowance)
-}
-
-fn Fit.rounded(self, allowance: F64) -> F64 {
-  min(@deviation.round_to(deviation_places), allowance)
+  if @at == other.at { return @true_deviation < other.true_deviation }
+  capped_deviation(@true_deviation, allowance) < capped_deviation(other.true_deviation, allowance)
 }

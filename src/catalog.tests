@@ -47,7 +47,7 @@ test "agrees with trying every description of every class" (seed: u32) {
   expect (verdict.angle - expected.angle).abs() < 1e-12
   expect catalog.name_for(boundary) == (expected.class?.0 else "general")
   if verdict.fit is some(fit) and expected.class is some((_, deviation)) {
-    expect (fit.deviation - deviation).abs() < 1e-12
+    expect (fit.true_deviation - deviation).abs() < 1e-12
   }
 }
 
@@ -60,7 +60,7 @@ test "one tolerance for all gives near's class and deviation, up to the cap on Î
     found = search.simplest_match(boundary, tolerance)
     if catalog.classify(boundary).fit is some(fit) {
       expect catalog.entries[fit.at].name == Class.of_rotation(found.rotation()).name()
-      expect (fit.deviation - found.deviation).abs() < 1.1e-9
+      expect (fit.true_deviation - found.capped_deviation).abs() < 1.1e-9
     } else {
       expect found.sigma > 99
     }
@@ -109,5 +109,5 @@ test "the deviation is from the nearer of a class's descriptions, even if they a
   boundary = Measured.from_quaternion(sum)
   fit = Catalog { entries: [entry] }.classify(boundary).fit else panic("everything is within 180Â°")
   (a, b) = (edges_after([1.0, 0.0, 0.0, 0.0]), edges_after(boundary.parts))
-  expect (fit.deviation - grain_model.deviation(a, b, entry.descriptions[0])).abs() < 1e-12
+  expect (fit.true_deviation - grain_model.deviation(a, b, entry.descriptions[0])).abs() < 1e-12
 }

@@ -15,7 +15,7 @@ test "boundaries keep their order and their repeats, and may come before their g
   boundaries = boundaries_of("boundary b a\nboundary a b\n{two_grains}boundary a b")
   expect boundaries.map(one => "{one.a} {one.b}") == ["b a", "a b", "a b"]
   expect boundaries.all(one => one.length == Length.one())
-  expect boundaries.map(one => one.rotation.deviation([1, 0, 0, 1])) == [120.0, 60.0, 60.0]
+  expect boundaries.map(one => one.rotation.rounded_deviation([1, 0, 0, 1])) == [120.0, 60.0, 60.0]
 }
 
 test "only spaces and tabs separate fields, and a name is any other text" {

@@ -1,4 +1,8 @@
 // A rotation that was measured, and so is known only roughly.
+//
+// Its deviation from an exact rotation has three forms, and each name says which it is. A true
+// deviation isn't rounded, a rounded one has nine places, and a capped one is rounded and then held
+// to a tolerance.
 
 import big { Integer }
 import ./quaternion { Quaternion }
@@ -21,6 +25,10 @@ pub table Unit | limit: F64 | range: LogLine {
 
 // A bound in degrees on the floats' own error in an angle. Without an allowance for it, it would
 // decide whether 61° is within 1° of 60°, and which way 1.0005° rounds.
+//
+// README.md's margin for floats is twice this. An edge or a half is moved by `max_error`, so that
+// an angle right on it is safe. The angle's own error is up to as much again, so one that's up to
+// twice `max_error` from the true edge can still fall on either side.
 pub const max_error = 1e-12
 
 // Deviations are compared with each other, and printed by `near`, to this many places of a degree.
@@ -123,15 +131,23 @@ fn normalized<n>(parts: [F64; n]) -> [F64; n]? {
 
 // A rounded deviation can't tell this, since rounding may carry it across the tolerance.
 pub fn Measured.is_within(self, tolerance: F64, exact: [Int; 4]) -> Bool {
-  @degrees_to(exact) <= tolerance + max_error
+  @true_deviation(exact) <= tolerance + max_error
 }
 
-pub fn Measured.deviation(self, exact: [Int; 4]) -> F64 {
-  @degrees_to(exact).round_to(deviation_places)
+// What a match is compared by, in `near` and in a map. Rounding keeps the floats' error from
+// deciding a dead heat, and the cap keeps rounding from making a match look as if it's outside its
+// tolerance.
+pub fn capped_deviation(true_deviation: F64, tolerance: F64) -> F64 {
+  min(true_deviation.round_to(deviation_places), tolerance)
 }
 
-// The angle of the turn from this rotation to a whole-number quaternion's.
-pub fn Measured.degrees_to(self, exact: [Int; 4]) -> F64 {
+// The search's claims and the tests measure by this, which has no cap.
+pub fn Measured.rounded_deviation(self, exact: [Int; 4]) -> F64 {
+  @true_deviation(exact).round_to(deviation_places)
+}
+
+// The angle in degrees of the turn from this rotation to a whole-number quaternion's, unrounded.
+pub fn Measured.true_deviation(self, exact: [Int; 4]) -> F64 {
   var along = 0.0, squared_across = 0.0
   for at in 0..4 { along += F64(exact[at]) * @parts[at] }
   for at in 0..4 {

@@ -29,7 +29,7 @@ pub fn exact(lattice: Lattice, rotation: Quaternion, plane_count: PlaneCount) ->
 }
 
 pub fn near(lattice: Lattice, found: Match, tolerance: Tolerance, plane_count: PlaneCount) -> Text {
-  (deviation, limit) = (found.deviation.without_exponent(), tolerance.without_exponent())
+  (deviation, limit) = (found.capped_deviation.without_exponent(), tolerance.without_exponent())
   "Deviation:     {deviation}°, within the tolerance of {limit}°\n"
     + exact(lattice, found.rotation(), plane_count)
 }
@@ -66,7 +66,7 @@ pub fn map(catalog: Catalog, boundaries: [Boundary]) -> Text {
 
 fn boundary_row(catalog: Catalog, boundary: Boundary, verdict: Verdict) -> Text {
   class = match verdict.fit {
-    some(fit) => "{catalog.entries[fit.at].name}\t{map_angle(fit.deviation)}"
+    some(fit) => "{catalog.entries[fit.at].name}\t{map_angle(fit.true_deviation)}"
     none => "general\t-"
   }
 

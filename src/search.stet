@@ -7,7 +7,7 @@ part proofs/search
 
 import ./class { Class }
 import ./integers { gcds_regroup, small_gcd_is_euclid }
-import ./measured { Measured, deviation_places }
+import ./measured { Measured, capped_deviation }
 import ./quaternion { Quadruple, Quaternion, factor_is_one_in_lowest_terms, sigma_in_lowest_terms }
 
 // In degrees. The least is a thousand times the step that deviations are rounded to, and no two
@@ -18,7 +18,7 @@ pub type Tolerance = F64 where 0.000_001 <= it <= 180.0, "must be from 0.000001 
 pub type Match {
   pub readonly parts: [Int; 4],
   pub readonly sigma: Int,
-  pub readonly deviation: F64,
+  pub readonly capped_deviation: F64,
 }
   claim quadruple(@parts).is_in_lowest_terms() and @sigma == quadruple(@parts).sigma()
 
@@ -33,7 +33,8 @@ pub fn Match.rotation(self) -> Quaternion {
 }
 
 spec fn Match.is_within(self, measured: Measured, tolerance: Tolerance) -> Bool {
-  measured.is_within(tolerance, @parts) and @deviation == min(measured.deviation(@parts), tolerance)
+  measured.is_within(tolerance, @parts)
+    and @capped_deviation == min(measured.rounded_deviation(@parts), tolerance)
 }
 
 // Whether the quaternion could be a match. Every exact rotation has one that's in lowest terms.
@@ -43,7 +44,7 @@ spec fn is_candidate(parts: [Int; 4], measured: Measured, tolerance: Tolerance) 
 
 spec fn Match.is_as_good_as(self, rival: [Int; 4], measured: Measured) -> Bool {
   sigma = quadruple(rival).sigma()
-  @sigma < sigma or (@sigma == sigma and @deviation <= measured.deviation(rival))
+  @sigma < sigma or (@sigma == sigma and @capped_deviation <= measured.rounded_deviation(rival))
 }
 
 // Whether the quaternion is from `length - 1` to `length` long, and at length 1 would have each
@@ -66,15 +67,17 @@ spec fn is_near(n: Int, part: F64, spread: F64, radius: F64) -> Bool {
   (part - spread) * radius < F64(n) < (part + spread) * radius
 }
 
-// A quaternion turns by half of its rotation's angle. The margin is well over the floats' error.
-fn spread_of(tolerance: Tolerance) -> F64 {
-  (tolerance + 0.1.powi(deviation_places)).to_radians() / 2.0
-}
+// How many degrees wider than the tolerance the cone is. That's well over `max_error`, so that the
+// floats can't leave out anything that counts as within it.
+const cone_margin = 1e-9
+
+// A quaternion turns by half of its rotation's angle.
+fn spread_of(tolerance: Tolerance) -> F64 { (tolerance + cone_margin).to_radians() / 2.0 }
 
 // Returns the rotation with the lowest Σ within the tolerance, and the nearest one if there are
 // several. There always is one, since a cone that's long enough holds a whole-number point.
 pub fn simplest_match(measured: Measured, tolerance: Tolerance) -> Match {
-  claim result.is_within(measured, tolerance) and result.deviation <= tolerance
+  claim result.is_within(measured, tolerance) and result.capped_deviation <= tolerance
 
   // Nothing in the cone beats the match, however far out it is. That a candidate or its negative is
   // in the cone is a fact about the arc tangent, which only search.tests checks.
@@ -209,8 +212,8 @@ fn Search.consider(edit self, parts: [Int; 4]) {
   if @best is some(best) and best.sigma < sigma { return }
   if not (@measured.is_within(@tolerance, parts) and is_in_lowest_terms(parts)) { return }
 
-  // Rounding mustn't make a match look as if it's outside the tolerance.
-  candidate = Match { parts, sigma, deviation: min(@measured.deviation(parts), @tolerance) }
+  capped = capped_deviation(@measured.true_deviation(parts), @tolerance)
+  candidate = Match { parts, sigma, capped_deviation: capped }
   if @best is some(best) and not candidate.beats(best) { return }
   @best = candidate
 }
@@ -237,11 +240,14 @@ fn sigma_of(parts: [Int; 4]) -> Int {
 // A dead heat goes by class, so that it ends the same however the measurement was described.
 fn Match.beats(self, other: Match) -> Bool {
   claim if @sigma != other.sigma { result == (@sigma < other.sigma) }
-  claim if @sigma == other.sigma and @deviation != other.deviation {
-    result == (@deviation < other.deviation)
+  claim if @sigma == other.sigma and @capped_deviation != other.capped_deviation {
+    result == (@capped_deviation < other.capped_deviation)
   }
 
   if @sigma != other.sigma { return @sigma < other.sigma }
-  if @deviation != other.deviation { return @deviation < other.deviation }
+  if @capped_deviation != other.capped_deviation {
+    return @capped_deviation < other.capped_deviation
+  }
+
   Class.of_rotation(@rotation()).comes_before(Class.of_rotation(other.rotation()))
 }

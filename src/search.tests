@@ -1,4 +1,5 @@
 import random
+import ./measured { deviation_places }
 import ./model { Turn }
 import ./samples { measure, measure_away_from, random_turn }
 
@@ -56,8 +57,8 @@ test "agrees with trying every short quaternion, at narrow tolerances" {
 fn expect_best_of_all(turn: Turn, tolerance: Tolerance) {
   found = simplest_match(measure(turn), tolerance)
   expect found.sigma == model.sigma(found.parts)
-  expect found.deviation <= tolerance
-  expect (found.deviation - degrees_between(turn, found.parts)).abs() < model_error
+  expect found.capped_deviation <= tolerance
+  expect (found.capped_deviation - degrees_between(turn, found.parts)).abs() < model_error
 
   reach = (4 * found.sigma).isqrt()
   max_distance = F64(reach) * tolerance.to_radians() / 2.0 + 1.0
@@ -70,7 +71,8 @@ fn expect_best_of_all(turn: Turn, tolerance: Tolerance) {
       if not (0 < model.norm(rival) <= 4 * found.sigma) { continue }
       deviation = degrees_between(turn, rival)
       if deviation + model_error <= tolerance {
-        expect (found.sigma, found.deviation) <= (model.sigma(rival), deviation + model_error)
+        expect (found.sigma, found.capped_deviation)
+          <= (model.sigma(rival), deviation + model_error)
       }
     }
   }
@@ -99,8 +101,8 @@ fn nearest_parts(n: Int, ratio: F64, slack: F64) -> List<Int> {
 // This has no shells. It counts up the largest part, and rounds the other three both ways.
 fn expect_best_along_line(turn: Turn, tolerance: Tolerance) {
   found = simplest_match(measure(turn), tolerance)
-  expect found.sigma == model.sigma(found.parts) and found.deviation <= tolerance
-  expect (found.deviation - fine_degrees_between(turn, found.parts)).abs() <= rounding_error
+  expect found.sigma == model.sigma(found.parts) and found.capped_deviation <= tolerance
+  expect (found.capped_deviation - fine_degrees_between(turn, found.parts)).abs() <= rounding_error
 
   largest = turn.find_max_by(part => part.abs()) else panic("a turn has parts")
   ratios = [1, 2, 3].map(after => F64(turn[(largest + after) % 4]) / F64(turn[largest]))
@@ -116,7 +118,7 @@ fn expect_best_along_line(turn: Turn, tolerance: Tolerance) {
           for after, part in [n, a, b, c] { rival[(largest + after) % 4] = part }
           deviation = fine_degrees_between(turn, rival)
           if deviation + rounding_error <= tolerance {
-            expect (found.sigma, found.deviation)
+            expect (found.sigma, found.capped_deviation)
               <= (model.sigma(rival), deviation + rounding_error)
           }
         }
@@ -150,7 +152,7 @@ test "a match at the very edge of the tolerance is found" (seed: u32, at: u8, is
     parts[at % 4] = ((tolerance + 0.5e-12).to_radians() / 2.0).tan()
       * if is_below { -1.0 } else { 1.0 }
     measured = Measured.from_quaternion(parts)
-    expect measured.deviation(planted) == tolerance
+    expect measured.rounded_deviation(planted) == tolerance
     expect simplest_match(measured, tolerance).sigma <= model.sigma(planted)
   }
 }
@@ -165,7 +167,7 @@ test "the true angle decides what's within a tolerance, however near the edge it
     measured = measure_away_from(edit rng, planted, tolerance + gap)
     found = simplest_match(measured, tolerance)
     expect model.degrees_from(measured.parts, found.parts) <= tolerance + 1e-12
-    expect found.deviation <= tolerance
+    expect found.capped_deviation <= tolerance
     if gap <= 0.0 { expect found.sigma <= model.sigma(planted) }
   }
 }
@@ -193,8 +195,8 @@ fn edge_case(seed: u32) -> EdgeCase {
 
 test "what's at the edge of a tolerance is in the cone, and its negative is as near" (seed: u32) {
   EdgeCase { parts, measured, tolerance, .. } = edge_case(seed)
-  expect measured.deviation(parts) == tolerance
-  expect measured.deviation(model.multiply(parts, [-1, 0, 0, 0])) == tolerance
+  expect measured.rounded_deviation(parts) == tolerance
+  expect measured.rounded_deviation(model.multiply(parts, [-1, 0, 0, 0])) == tolerance
 }
 
 test "every description of a measurement gets the same class" (
