@@ -1,5 +1,5 @@
 // The planes in which shared sites lie most densely. A boundary along one of them fits well.
-part proofs/planes, proofs/plane_order
+part proofs/plane_search, proofs/planes, proofs/plane_order
 
 import big { Integer }
 import ./cell { Cell, each_step_adds_length, reaches_by, reduced_sites_are_long }
@@ -76,9 +76,12 @@ pub fn densest(cell: Cell, count: PlaneCount) -> List<Plane> {
   claim is_start_of_order(result, cell_of_areas(cell))
 
   areas = cell_of_areas(cell)
-  planes = densest_first(enough_planes(areas, count))
+  unsorted = enough_planes(areas, count)
+  spec found = unsorted
+  planes = densest_first(unsorted)
   last = planes[count - 1]
   listed = at_most(planes, last.squared_area)
+  proof sorting_gives_order(planes, found, areas)
   proof first_planes_are_kept(planes, count)
   proof first_planes_start_order(planes, areas, last.sparseness())
   proof dense_areas_are_listed(listed, areas, last.sparseness())
@@ -114,7 +117,7 @@ fn cell_of_areas(cell: Cell) -> Cell {
 // however long and thin the cell is.
 fn enough_planes(areas: Cell, count: PlaneCount) -> List<Plane> {
   proved require areas.is_reduced()
-  claim result.size >= count and are_reached(result, areas)
+  claim result.size >= count
   claim are_candidates(result, areas) and is_in_search_order(result, areas)
   claim every plane in result { has_candidates_up_to(result, areas, plane.sparseness()) }
 
@@ -132,7 +135,7 @@ fn planes_within(areas: Cell, margin: Integer) -> List<Plane> {
 
   proved require areas.is_reduced(), margin.value() >= 0
 
-  claim has_candidates_up_to(result, areas, most) and are_reached(result, areas)
+  claim has_candidates_up_to(result, areas, most)
   claim every plane in result { plane.sparseness() <= most }
   claim are_candidates(result, areas) and is_in_search_order(result, areas)
 
@@ -166,28 +169,21 @@ fn max_steps(edge: Vector, squared_length: Integer) -> Size {
 
 // Planes that tie in `comes_before` are listed in the order of these loops, whatever the reach.
 fn nearby_planes(areas: Cell, reach: Reach) -> List<Plane> {
-  claim has_candidates(result, areas, reach) and are_reached(result, areas)
+  claim has_candidates(result, areas, reach)
   claim are_candidates(result, areas) and is_in_search_order(result, areas)
 
   var planes = List<Plane>()
-
-  // At each level, the invariants say that no candidate so far was passed over or put out of order.
   for i in -reach.a..=reach.a {
-    invariant has_candidates_before(planes, areas, reach, i, -reach.b, -reach.c),
-      are_reached(planes, areas)
-    invariant were_met_in_order(planes, areas, i, -reach.b, -reach.c)
+    invariant are_found_before(planes, areas, reach, i, -reach.b, -reach.c)
 
     for j in -reach.b..=reach.b {
-      invariant has_candidates_before(planes, areas, reach, i, j, -reach.c),
-        are_reached(planes, areas)
-      invariant were_met_in_order(planes, areas, i, j, -reach.c)
+      invariant are_found_before(planes, areas, reach, i, j, -reach.c)
 
       for k in -reach.c..=reach.c {
-        invariant has_candidates_before(planes, areas, reach, i, j, k), are_reached(planes, areas)
-        invariant were_met_in_order(planes, areas, i, j, k)
+        invariant are_found_before(planes, areas, reach, i, j, k)
 
         if plane_at(areas, i, j, k) is some(plane) {
-          proof next_plane_is_in_order(planes, plane, areas, i, j, k)
+          proof next_plane_is_found(planes, plane, areas, reach, Triple { x: i, y: j, z: k })
           planes.push(plane)
         }
       }
@@ -201,9 +197,7 @@ fn nearby_planes(areas: Cell, reach: Reach) -> List<Plane> {
 fn plane_at(areas: Cell, i: Int, j: Int, k: Int) -> Plane? {
   spec steps = Triple { x: i, y: j, z: k }
   claim (result is not none) == is_candidate(areas, steps)
-  claim if result is some(plane) {
-    plane.area.value() == areas.site_at(steps) and are_reached([plane], areas)
-  }
+  claim if result is some(plane) { plane.area.value() == areas.site_at(steps) }
 
   factor = i.gcd(j).gcd(k)
   proof small_gcd_is_euclid(i, j)
@@ -213,13 +207,9 @@ fn plane_at(areas: Cell, i: Int, j: Int, k: Int) -> Plane? {
 }
 
 fn densest_first(take planes: List<Plane>) -> List<Plane> {
-  claim is_permutation(result, old planes) and is_densest_first(result)
-  claim every areas: Cell {
-    if is_in_search_order(old planes, areas) { is_in_order(result, areas) }
-  }
+  claim is_permutation(result, old planes) and is_stably_sorted(result, old planes)
 
   planes.sort_with((one, other) => one.comes_before(other))
-  prove is_stably_sorted(planes, old planes)
   planes
 }
 

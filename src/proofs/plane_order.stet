@@ -5,30 +5,9 @@ spec fn rank(area: Triple) -> (Int, Int, Int) {
   (area.squared_length(), -max(area.x, -area.x), -max(area.y, -area.y))
 }
 
-spec fn is_earlier(p: Triple, q: Triple) -> Bool { (p.x, p.y, p.z) < (q.x, q.y, q.z) }
-
-// Whether the search's loops meet one area before the other.
-spec fn is_met_before(areas: Cell, one: Triple, other: Triple) -> Bool {
-  opaque
-  any steps: Pair {
-    areas.site_at(steps.p) == one
-      and areas.site_at(steps.q) == other
-      and is_earlier(steps.p, steps.q)
-  }
-}
-
 // The order of the rows: by rank, and then as the search meets them.
 spec fn precedes(areas: Cell, one: Triple, other: Triple) -> Bool {
   rank(one) < rank(other) or (rank(one) == rank(other) and is_met_before(areas, one, other))
-}
-
-spec fn is_in_search_order(planes: [Plane], areas: Cell) -> Bool {
-  opaque
-  every at in 0..planes.size {
-    every earlier in 0..at {
-      is_met_before(areas, planes[earlier].area.value(), planes[at].area.value())
-    }
-  }
 }
 
 spec fn is_in_order(planes: [Plane], areas: Cell) -> Bool {
@@ -36,38 +15,6 @@ spec fn is_in_order(planes: [Plane], areas: Cell) -> Bool {
     every earlier in 0..at {
       precedes(areas, planes[earlier].area.value(), planes[at].area.value())
     }
-  }
-}
-
-spec fn are_candidates(planes: [Plane], areas: Cell) -> Bool {
-  every plane in planes {
-    any steps: Triple {
-      is_candidate(areas, steps) and areas.site_at(steps) == plane.area.value()
-    }
-  }
-}
-
-// Whether the planes are candidates that the search met in order, before the steps i, j and k.
-spec fn were_met_in_order(planes: [Plane], areas: Cell, i: Int, j: Int, k: Int) -> Bool {
-  is_in_search_order(planes, areas) and every plane in planes {
-    any steps: Triple {
-      (steps.x, steps.y, steps.z) < (i, j, k)
-        and is_candidate(areas, steps)
-        and areas.site_at(steps) == plane.area.value()
-    }
-  }
-}
-
-proof fn next_plane_is_in_order(planes: [Plane], next: Plane, areas: Cell, i: Int, j: Int, k: Int) {
-  spec q = Triple { x: i, y: j, z: k }
-
-  require were_met_in_order(planes, areas, i, j, k)
-  require is_candidate(areas, q), next.area.value() == areas.site_at(q)
-
-  claim were_met_in_order(planes + [next], areas, i, j, k + 1)
-
-  prove every p: Triple {
-    if is_earlier(p, q) { is_met_before(areas, areas.site_at(p), areas.site_at(q)) }
   }
 }
 
@@ -79,6 +26,12 @@ spec fn is_stably_sorted(planes: [Plane], found: [Plane]) -> Bool {
           and appears_before(found, planes[earlier], planes[at]))
     }
   }
+}
+
+// Ties keep the search's order, and a rank begins with the squared area.
+proof fn sorting_gives_order(planes: [Plane], found: [Plane], areas: Cell) {
+  require is_in_search_order(found, areas), is_stably_sorted(planes, found)
+  claim is_in_order(planes, areas), is_densest_first(planes)
 }
 
 // Whether the planes are the first of all the candidates, in order.

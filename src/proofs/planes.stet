@@ -1,4 +1,4 @@
-// Why the search for planes looks far enough.
+// Why the search for planes looks far enough, so that no dense plane is left out.
 part of planes
 
 // Every whole-number vector is the cross product of two others.
@@ -50,54 +50,6 @@ proof fn crossed_edges_reach_areas(cell: Cell, areas: Cell) {
   }
 }
 
-// Whether the search stops at these steps, if they're in its range.
-spec fn is_candidate(areas: Cell, steps: Triple) -> Bool {
-  opaque
-  steps.common_factor() == 1 and areas.site_at(steps).is_forward()
-}
-
-spec fn is_in_range(steps: Triple, reach: Reach) -> Bool {
-  -reach.a <= steps.x <= reach.a
-    and -reach.b <= steps.y <= reach.b
-    and -reach.c <= steps.z <= reach.c
-}
-
-spec fn has_area(planes: [Plane], area: Triple) -> Bool {
-  any plane in planes { plane.area.value() == area }
-}
-
-// Whether the planes have every candidate that the search meets before the steps i, j and k.
-spec fn has_candidates_before(
-  planes: [Plane],
-  areas: Cell,
-  reach: Reach,
-  i: Int,
-  j: Int,
-  k: Int,
-) -> Bool {
-  every steps: Triple {
-    if is_in_range(steps, reach)
-        and (steps.x, steps.y, steps.z) < (i, j, k)
-        and is_candidate(areas, steps) {
-      has_area(planes, areas.site_at(steps))
-    }
-  }
-}
-
-spec fn has_candidates(planes: [Plane], areas: Cell, reach: Reach) -> Bool {
-  every steps: Triple {
-    if is_in_range(steps, reach) and is_candidate(areas, steps) {
-      has_area(planes, areas.site_at(steps))
-    }
-  }
-}
-
-spec fn are_reached(planes: [Plane], areas: Cell) -> Bool {
-  every plane in planes {
-    plane.area.value().is_forward() and areas.reaches(plane.area.value())
-  }
-}
-
 proof fn reversing_steps(areas: Cell, steps: Triple) {
   claim areas.site_at(steps.times(-1)) == areas.site_at(steps).times(-1)
   claim areas.site_at(steps.times(-1)).squared_length() == areas.site_at(steps).squared_length()
@@ -141,15 +93,6 @@ proof fn short_areas_are_in_range(areas: Cell, margin: Int, reach: Reach) {
 
 spec fn size_of(steps: Triple) -> Int {
   max(steps.x, -steps.x) + max(steps.y, -steps.y) + max(steps.z, -steps.z)
-}
-
-// The listed planes are the candidates whose squared area is at most `most`.
-spec fn has_candidates_up_to(listed: [Plane], areas: Cell, most: Int) -> Bool {
-  every steps: Triple {
-    if is_candidate(areas, steps) and areas.site_at(steps).squared_length() <= most {
-      has_area(listed, areas.site_at(steps))
-    }
-  }
 }
 
 // Takes common factors out of the steps, until they're a candidate's.
