@@ -40,7 +40,7 @@ fn Entry.new(class: Class, sigma: Int, criterion: Criterion) -> Entry {
     allowance: criterion.allowance(sigma),
     descriptions: [
       small_parts(class.disorientation),
-      small_parts(symmetry.quarter_turned(class.disorientation)),
+      small_parts(symmetry.flip(class.disorientation)),
     ],
   }
 }

@@ -3,7 +3,8 @@ part proofs/cell, proofs/reduction
 
 import big { Integer }
 import ./integers {
-  Multipliers, divide_exactly, divide_to_nearest, divides, gcd, is_gcd, scaling_keeps_order,
+  Multipliers, absolute, divide_exactly, divide_to_nearest, divides, gcd, is_gcd,
+  scaling_keeps_order,
 }
 import ./vector { Triple, Vector, combination, determinant, determinant_divides }
 

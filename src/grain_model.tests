@@ -1,5 +1,6 @@
-// A slow and plain model of grains, from the ticket's words. It turns a cube's edges one at a time,
-// where the program multiplies quaternions, and it calls none of the program's code.
+// A slow and plain model of grains, which follows README.md's account of a map. It turns a cube's
+// edges one at a time, where the program multiplies quaternions, and it calls none of the program's
+// code.
 import random
 import ./model { Turn }
 

@@ -4,6 +4,8 @@ part proofs/integers
 
 import big { Integer }
 
+pub spec fn absolute(n: Int) -> Int { max(n, -n) }
+
 // The multipliers in Bézout's identity.
 pub spec data Multipliers { a: Int, b: Int }
 

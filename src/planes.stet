@@ -5,7 +5,7 @@ import big { Integer }
 import ./cell { Cell, each_step_adds_length, reaches_by, reduced_sites_are_long }
 import ./crystal { Crystal }
 import ./integers {
-  Multipliers, euclid, gcd_divides, quotient, scaling_keeps_order, small_gcd_is_euclid,
+  Multipliers, absolute, euclid, gcd_divides, quotient, scaling_keeps_order, small_gcd_is_euclid,
 }
 import ./quaternion { Scale }
 import ./vector { Triple, Vector, combination_scales, cross_of_combinations }

@@ -112,8 +112,8 @@ pub fn simplest_match(measured: Measured, tolerance: Tolerance) -> Match {
   }
 }
 
-// The square of a greater length would overflow.
-type Length = Int where 1 <= it <= 3_037_000_499
+// The length of a shell's longest quaternions. The square of a greater one would overflow.
+type ShellRadius = Int where 1 <= it <= 3_037_000_499
 
 type Search { measured: Measured, tolerance: Tolerance, best: Match? }
   claim if @best is some(best) { best.is_within(@measured, @tolerance) }
@@ -135,7 +135,7 @@ spec fn Search.follows(self, earlier: Search) -> Bool {
 }
 
 // Tries a box around the part of the cone whose lengths are from `length - 1` to `length`.
-fn Search.scan_shell(edit self, length: Length, spread: F64) {
+fn Search.scan_shell(edit self, length: ShellRadius, spread: F64) {
   claim @follows(old self)
   claim every rival: [Int; 4] {
     if is_in_shell(rival, @measured.parts, spread, length) { @has_weighed(rival) }
@@ -180,7 +180,7 @@ fn Search.scan_box(edit self, box: [Span; 4]) {
 data Span { low: Int, high: Int }
 
 // The whole numbers that one part can be in a shell, if at length 1 it's within `spread` of `part`.
-fn span(part: F64, spread: F64, length: Length) -> Span {
+fn span(part: F64, spread: F64, length: ShellRadius) -> Span {
   claim every n: Int {
     every radius: F64 {
       if is_small(n)

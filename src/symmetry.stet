@@ -4,7 +4,7 @@
 part proofs/boundary, proofs/boundary_sigma, proofs/nearest, proofs/symmetry
 
 import big { Integer }
-import ./integers { scaling_keeps_order, shows_divides }
+import ./integers { absolute, scaling_keeps_order, shows_divides }
 import ./quaternion {
   Quadruple, Quaternion, Scale, divided_by_gcd, divides_multiples_of_parts, lowest_terms_are_unique,
   reducing_keeps_sigma, scales_further, scaling_keeps_sigma, sigma_in_lowest_terms,
@@ -15,6 +15,7 @@ pub type Axis = x | y | z
 // A change of description. Every rotation of a cube onto itself is a series of quarter turns.
 pub type Move = turn_a(Axis) | turn_b(Axis) | swap_crystals
 
+// The rotation by 90° about a cube axis.
 spec fn quarter_turn(axis: Axis) -> Quadruple {
   match axis {
     :x => Quadruple { w: 1, x: 1, y: 0, z: 0 }
@@ -80,13 +81,13 @@ pub proof fn two_descriptions_suffice(boundary: Quaternion, class: Quaternion, r
   require not boundary.is_zero(), not class.is_zero(), not rival.is_zero()
   require is_same_boundary(class.value(), rival.value())
   require disorientation(boundary) returns _, disorientation(rival) returns _
-  require disorientation(class) returns _, quarter_turned(disorientation(class)) returns _
+  require disorientation(class) returns _, flip(disorientation(class)) returns _
 
   spec center = disorientation(boundary).value()
   spec standard = disorientation(class)
 
   claim not center.is_nearer_to(rival.value(), standard.value())
-    or not center.is_nearer_to(rival.value(), quarter_turned(standard).value())
+    or not center.is_nearer_to(rival.value(), flip(standard).value())
 
   symmetries_keep_the_class(class, rival)
   class_is_in_wedge(center, boundary.value())
@@ -150,14 +151,15 @@ fn remove_third_turn(sorted: Quaternion) -> Quaternion {
 fn remove_quarter_turn(take sorted: Quaternion) -> Quaternion {
   claim result.value() == without_quarter_turn(sorted.value())
 
-  (w, turned) = (sorted.w, quarter_turned(sorted))
+  (w, other) = (sorted.w, flip(sorted))
 
-  // `turned` is √2 times as long.
-  if turned.w.mul(turned.w).compare(w.mul(w).mul_int(2)) > 0 { turned } else { sorted }
+  // `other` is √2 times as long.
+  if other.w.mul(other.w).compare(w.mul(w).mul_int(2)) > 0 { other } else { sorted }
 }
 
-// The same boundary, described with 90° about [1 0 0] taken off.
-pub fn quarter_turned(rotation: Quaternion) -> Quaternion {
+// The same boundary, described with 90° about [1 0 0] taken off. It's called a flip because a
+// second one undoes it.
+pub fn flip(rotation: Quaternion) -> Quaternion {
   claim result.value() == flipped(rotation.value())
   claim is_same_boundary(rotation.value(), result.value()) by {
     is_own_boundary(rotation.value())

@@ -146,9 +146,9 @@ proof fn ordering_keeps_boundary(start: Quadruple, q: Quadruple) {
     + max(-q.x, 0)
     + max(-q.y, 0)
     + max(-q.z, 0)
-    + size_of(q.x)
-    + 2 * size_of(q.y)
-    + 3 * size_of(q.z)
+    + absolute(q.x)
+    + 2 * absolute(q.y)
+    + 3 * absolute(q.z)
 
   if q.w < 0 {
     negating_w_keeps_boundary(start, q)

@@ -2,7 +2,7 @@
 part of planes
 
 spec fn rank(area: Triple) -> (Int, Int, Int) {
-  (area.squared_length(), -max(area.x, -area.x), -max(area.y, -area.y))
+  (area.squared_length(), -absolute(area.x), -absolute(area.y))
 }
 
 // The order of the rows: by rank, and then as the search meets them.

@@ -91,8 +91,8 @@ proof fn short_areas_are_in_range(areas: Cell, margin: Int, reach: Reach) {
   }
 }
 
-spec fn size_of(steps: Triple) -> Int {
-  max(steps.x, -steps.x) + max(steps.y, -steps.y) + max(steps.z, -steps.z)
+spec fn step_count(steps: Triple) -> Int {
+  absolute(steps.x) + absolute(steps.y) + absolute(steps.z)
 }
 
 // Takes common factors out of the steps, until they're a candidate's.
@@ -100,7 +100,7 @@ proof fn multiple_is_listed(listed: [Plane], areas: Cell, most: Int, steps: Trip
   require has_candidates_up_to(listed, areas, most)
   require areas.site_at(steps).is_forward(), areas.site_at(steps).squared_length() <= most
   claim is_listed(listed, areas.site_at(steps).times(n))
-  decreases size_of(steps)
+  decreases step_count(steps)
 
   factor = steps.common_factor()
   steps.factor_divides()
@@ -116,7 +116,7 @@ proof fn multiple_is_listed(listed: [Plane], areas: Cell, most: Int, steps: Trip
 
 proof fn multiple_is_larger(v: Triple, factor: Int, n: Int) {
   require factor > 1, not v.times(factor).is_zero()
-  claim size_of(v) < size_of(v.times(factor)),
+  claim step_count(v) < step_count(v.times(factor)),
     v.squared_length() <= v.times(factor).squared_length()
   claim v.is_forward() == v.times(factor).is_forward()
   claim v.times(factor).times(n) == v.times(factor * n)

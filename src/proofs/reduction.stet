@@ -16,16 +16,14 @@ proof fn length_by_products(a: Triple, b: Triple, c: Triple, steps: Triple) {
 // The squared length of these steps in the cell where they're shortest, if its edges are all 1.
 spec fn least_length(steps: Triple) -> Int {
   opaque
-  (x, y, z) = (size(steps.x), size(steps.y), size(steps.z))
+  (x, y, z) = (absolute(steps.x), absolute(steps.y), absolute(steps.z))
   x * x + y * y + z * z - (x * y + x * z + y * z) + min(x * y, min(x * z, y * z))
 }
-
-spec fn size(n: Int) -> Int { max(n, -n) }
 
 proof fn least_length_grows(steps: Triple) {
   claim 4 * least_length(steps) >= steps.squared_length()
 
-  (x, y, z) = (size(steps.x), size(steps.y), size(steps.z))
+  (x, y, z) = (absolute(steps.x), absolute(steps.y), absolute(steps.z))
   two_products_are_small(x, y, z)
   two_products_are_small(y, x, z)
   two_products_are_small(z, x, y)
@@ -41,7 +39,7 @@ spec fn overlap(product: Int, m: Int, n: Int) -> Int {
 }
 
 proof fn overlap_cancels(product: Int, m: Int, n: Int) {
-  claim 2 * product * (m * n) == -(overlap(product, m, n) * (size(m) * size(n)))
+  claim 2 * product * (m * n) == -(overlap(product, m, n) * (absolute(m) * absolute(n)))
 }
 
 // The three overlaps can't all reach their limits.
@@ -61,7 +59,7 @@ proof fn overlaps_are_limited(aa: Int, bb: Int, overlaps: Triple, weights: Tripl
 }
 
 spec fn least_length_without_a(steps: Triple) -> Int {
-  steps.y * steps.y + steps.z * steps.z - size(steps.y) * size(steps.z)
+  steps.y * steps.y + steps.z * steps.z - absolute(steps.y) * absolute(steps.z)
 }
 
 proof fn length_is_at_least(a: Triple, b: Triple, c: Triple, steps: Triple) {
@@ -83,9 +81,11 @@ proof fn length_is_at_least(a: Triple, b: Triple, c: Triple, steps: Triple) {
 proof fn products_give_at_least(squares: Triple, ab: Int, ac: Int, bc: Int, steps: Triple) {
   spec (x, y, z) = (steps.x, steps.y, steps.z)
 
-  require 2 * size(ab) <= squares.x, 2 * size(ac) <= squares.x, 2 * size(bc) <= squares.y
-  require 2 * size(ac + bc) <= squares.x + squares.y + 2 * ab
-  require 2 * size(ac - bc) <= squares.x + squares.y - 2 * ab
+  require 2 * absolute(ab) <= squares.x,
+    2 * absolute(ac) <= squares.x,
+    2 * absolute(bc) <= squares.y
+  require 2 * absolute(ac + bc) <= squares.x + squares.y + 2 * ab
+  require 2 * absolute(ac - bc) <= squares.x + squares.y - 2 * ab
 
   claim squares.x * (x * x)
       + squares.y * (y * y)
@@ -98,7 +98,11 @@ proof fn products_give_at_least(squares: Triple, ab: Int, ac: Int, bc: Int, step
       + (squares.z - squares.y) * (z * z)
 
   overlaps = Triple { x: overlap(ab, x, y), y: overlap(ac, x, z), z: overlap(bc, y, z) }
-  weights = Triple { x: size(x) * size(y), y: size(x) * size(z), z: size(y) * size(z) }
+  weights = Triple {
+    x: absolute(x) * absolute(y),
+    y: absolute(x) * absolute(z),
+    z: absolute(y) * absolute(z),
+  }
 
   // Each pair of edges takes its overlap off the length.
   overlap_cancels(ab, x, y)

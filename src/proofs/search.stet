@@ -46,7 +46,7 @@ proof fn longer_has_higher_sigma(sigma: Int, length: Int) {
 // Small enough for a float to hold exactly.
 spec fn is_small(n: Int) -> Bool { -4_000_000_000 <= n <= 4_000_000_000 }
 
-proof fn shell_is_bounded(parts: [Int; 4], length: Length) {
+proof fn shell_is_bounded(parts: [Int; 4], length: ShellRadius) {
   require quadruple(parts).norm() <= length * length
   claim is_small(parts[0]), is_small(parts[1]), is_small(parts[2]), is_small(parts[3])
   claim F64(length - 1) <= radius_of(parts, length) <= F64(length)

@@ -3,10 +3,8 @@
 // step picks the same one of the two flips.
 part of symmetry
 
-spec fn size_of(n: Int) -> Int { max(n, -n) }
-
 spec fn in_order(q: Quadruple) -> Quadruple {
-  (w, x, y, z) = (size_of(q.w), size_of(q.x), size_of(q.y), size_of(q.z))
+  (w, x, y, z) = (absolute(q.w), absolute(q.x), absolute(q.y), absolute(q.z))
   lesser_high = min(max(w, x), max(y, z))
   greater_low = max(min(w, x), min(y, z))
   Quadruple {
@@ -34,6 +32,7 @@ spec fn folded(q: Quadruple) -> Quadruple {
   without_third_turn(in_order(q))
 }
 
+// What `flip` returns.
 spec fn flipped(q: Quadruple) -> Quadruple {
   Quadruple { w: q.w + q.x, x: q.w - q.x, y: q.y + q.z, z: q.y - q.z }
 }
@@ -47,7 +46,7 @@ spec fn smallest(q: Quadruple) -> Quadruple { without_quarter_turn(folded(q)) }
 // A quarter turn takes the sums and differences of two pairs of parts. This puts those pairs side
 // by side, each in order of size.
 spec fn paired(q: Quadruple, axis: Axis) -> Quadruple {
-  (w, x, y, z) = (size_of(q.w), size_of(q.x), size_of(q.y), size_of(q.z))
+  (w, x, y, z) = (absolute(q.w), absolute(q.x), absolute(q.y), absolute(q.z))
   (partner, one, other) = match axis {
     :x => (x, y, z)
     :y => (y, x, z)
@@ -93,7 +92,7 @@ proof fn flipping_keeps_choice(q: Quadruple) {
     or without_quarter_turn(flipped(q)) == without_quarter_turn(q).times(2)
 
   // The two flips never have the same angle.
-  root_two_is_irrational(size_of(q.w + q.x), size_of(q.w))
+  root_two_is_irrational(absolute(q.w + q.x), absolute(q.w))
 }
 
 proof fn moves_keep_class(class: Quadruple, q: Quadruple, moves: [Move]) {
@@ -118,21 +117,21 @@ proof fn extremes_scale(a: Int, b: Int, n: Int) {
   claim max(a * n, b * n) == max(a, b) * n and min(a * n, b * n) == min(a, b) * n
 }
 
-proof fn size_scales(a: Int, n: Int) { claim size_of(a * n) == size_of(a) * size_of(n) }
+proof fn absolute_scales(a: Int, n: Int) { claim absolute(a * n) == absolute(a) * absolute(n) }
 
 proof fn ordering_scales(q: Quadruple, n: Int) {
-  claim in_order(q.times(n)) == in_order(q).times(size_of(n))
+  claim in_order(q.times(n)) == in_order(q).times(absolute(n))
 
-  size_scales(q.w, n)
-  size_scales(q.x, n)
-  size_scales(q.y, n)
-  size_scales(q.z, n)
-  (w, x, y, z) = (size_of(q.w), size_of(q.x), size_of(q.y), size_of(q.z))
-  extremes_scale(w, x, size_of(n))
-  extremes_scale(y, z, size_of(n))
-  extremes_scale(max(w, x), max(y, z), size_of(n))
-  extremes_scale(min(w, x), min(y, z), size_of(n))
-  extremes_scale(min(max(w, x), max(y, z)), max(min(w, x), min(y, z)), size_of(n))
+  absolute_scales(q.w, n)
+  absolute_scales(q.x, n)
+  absolute_scales(q.y, n)
+  absolute_scales(q.z, n)
+  (w, x, y, z) = (absolute(q.w), absolute(q.x), absolute(q.y), absolute(q.z))
+  extremes_scale(w, x, absolute(n))
+  extremes_scale(y, z, absolute(n))
+  extremes_scale(max(w, x), max(y, z), absolute(n))
+  extremes_scale(min(w, x), min(y, z), absolute(n))
+  extremes_scale(min(max(w, x), max(y, z)), max(min(w, x), min(y, z)), absolute(n))
 }
 
 proof fn third_turn_scales(q: Quadruple, n: Int) {
@@ -155,16 +154,16 @@ proof fn scaling_keeps_class(class: Quadruple, q: Quadruple, n: Int) {
   claim class.scales_to(smallest(q.times(n)))
 
   ordering_scales(q, n)
-  third_turn_scales(in_order(q), size_of(n))
-  prove folded(q.times(n)) == folded(q).times(size_of(n))
-  quarter_turn_scales(folded(q), size_of(n))
-  scales_further(class, smallest(q), size_of(n))
+  third_turn_scales(in_order(q), absolute(n))
+  prove folded(q.times(n)) == folded(q).times(absolute(n))
+  quarter_turn_scales(folded(q), absolute(n))
+  scales_further(class, smallest(q), absolute(n))
 }
 
 proof fn ordering_keeps_norm(q: Quadruple) { claim in_order(q).norm() == q.norm() }
 
 proof fn folding_doubles_length(q: Quadruple) {
-  claim folded(q).norm() == 4 * q.norm(), folded(q).w >= 2 * size_of(q.w)
+  claim folded(q).norm() == 4 * q.norm(), folded(q).w >= 2 * absolute(q.w)
 
   ordering_keeps_norm(q)
   prove third_turned(in_order(q)).norm() == 4 * in_order(q).norm()

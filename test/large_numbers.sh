@@ -1,6 +1,6 @@
 #!/bin/sh
 set -eu
-# Runs the built program, $PROGRAM, on inputs that are too large for the other tests.
+# Runs the built program, $PROGRAM, on numbers and searches that are too large for the other tests.
 
 expect_line() {
   grep -qxF -- "$1" out || { echo "expected the line '$1', but got: $(cat out)"; exit 1; }
