@@ -87,12 +87,8 @@ test "each class's allowance includes its edge, and nothing past it" (seed: u32)
 }
 
 test "between Σ27a and Σ27b the nearer wins, and a dead heat goes to Σ27a however it's described" {
-  turn = each(model.cube_turns)
-  (weight_of_b, name) = each((0.999, "Σ27a"), (1.0, "Σ27a"), (1.001, "Σ27b"))
-  var sum = measure(model.multiply(turn, [5, 1, 1, 0])).parts
-  b = measure(model.multiply(turn, [7, 2, 1, 0])).parts
-  for at in 0..4 { sum[at] += weight_of_b * b[at] }
-  expect Catalog(:fixed(5.64), 29).name_for(Measured.from_quaternion(sum)) == name
+  (between, winner) = each(samples.around_dead_heat())
+  expect Catalog(:fixed(samples.dead_heat_tolerance), 29).name_for(between) == winner
 }
 
 test "the deviation is from the nearer of a class's descriptions, even if they all but tie" (
@@ -101,12 +97,8 @@ test "the deviation is from the nearer of a class's descriptions, even if they a
   var rng = random.new(seed)
   entries = Catalog(:fixed(180.0), 29).entries
   entry = entries[rng.below(entries.size)]
-  var sum = measure(entry.descriptions[0]).parts
-  other = measure(entry.descriptions[1]).parts
   weight = 1.0 + 4e-11 * (rng.float() - 0.5)
-  for at in 0..4 { sum[at] += weight * other[at] }
-
-  boundary = Measured.from_quaternion(sum)
+  boundary = samples.blend(entry.descriptions[0], entry.descriptions[1], weight)
   fit = Catalog { entries: [entry] }.classify(boundary).fit else panic("everything is within 180°")
   (a, b) = (edges_after([1.0, 0.0, 0.0, 0.0]), edges_after(boundary.parts))
   expect (fit.true_deviation - grain_model.deviation(a, b, entry.descriptions[0])).abs() < 1e-12

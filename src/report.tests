@@ -1,10 +1,11 @@
+import arrays
 import random
 import ./model { Turn }
 import ./printout
-import ./samples { MediumRotation }
+import ./samples { MediumRotation, quaternion_of, random_turn }
 
 fn expect_true_report(lattice: Lattice, turn: Turn, plane_count: PlaneCount) {
-  report = exact(lattice, Quaternion(turn[0], turn[1], turn[2], turn[3]), plane_count)
+  report = exact(lattice, quaternion_of(turn), plane_count)
   printout.expect_report_of(lattice, turn, report, plane_count)
 }
 
@@ -18,10 +19,8 @@ test "a report that's read back obeys every rule" (
 
 // Generated numbers lean toward small ones and the ends of their range.
 test "a report of evenly drawn parts obeys every rule" (lattice: Lattice, seed: u32) {
-  var rng = random.new(seed), turn = [0; 4]
-  largest = [10, 100, 1000][rng.below(3)]
-  for edit part in turn { part = rng.below(2 * largest + 1) - largest }
-  if model.norm(turn) == 0 { return }
+  var rng = random.new(seed)
+  turn = random_turn(edit rng, [10, 100, 1000][rng.below(3)])
   for count in [6, 1 + rng.below(100)] { expect_true_report(lattice, turn, count) }
 }
 
@@ -57,7 +56,7 @@ test "an angle is printed as a whole number only if it's exactly that, however n
     [-1, 0, 0, 0],   // 360°
   )
   scale = Int(10).pow(each(0, 3, 5, 7, 12, 17))
-  var parts = turn.map(part => part * scale)
+  var parts = arrays.map(turn, part => part * scale)
   parts[each(0..4)] += each(0, 2, -2)
-  printout.expect_true_angles(exact(:sc, Quaternion(parts[0], parts[1], parts[2], parts[3]), 1))
+  printout.expect_true_angles(exact(:sc, quaternion_of(parts), 1))
 }

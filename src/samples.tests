@@ -1,4 +1,4 @@
-// Generated rotations for the tests.
+// Rotations for the tests, and the program's types for them.
 import random
 import ./measured { Measured }
 import ./model { Turn }
@@ -35,6 +35,8 @@ pub fn random_turn(edit rng: random.Rng, largest: Int) -> Turn {
   turn
 }
 
+pub fn quaternion_of(turn: Turn) -> Quaternion { Quaternion(turn[0], turn[1], turn[2], turn[3]) }
+
 pub fn measure(turn: Turn) -> Measured {
   Measured.from_quaternion([F64(turn[0]), F64(turn[1]), F64(turn[2]), F64(turn[3])])
 }
@@ -54,4 +56,28 @@ pub fn measure_away_from(edit rng: random.Rng, turn: Turn, degrees: F64) -> Meas
   }
 
   Measured.from_quaternion(sum) catch _ { panic("its length is 1") }
+}
+
+// A measurement between two turns. It's as far from one as from the other if the weight is 1.
+pub fn blend(one: Turn, other: Turn, weight_of_other: F64) -> Measured {
+  var sum = measure(one).parts
+  for at, part in measure(other).parts { sum[at] += weight_of_other * part }
+  Measured.from_quaternion(sum)
+}
+
+// This reaches both Σ27a and Σ27b from their dead heat, and no lower Σ.
+pub const dead_heat_tolerance = 5.64
+
+// The dead heat of Σ27a and Σ27b and a measurement just to each side of it, in many descriptions.
+// Each is paired with the class that should win.
+pub fn around_dead_heat() -> List<(Measured, Text)> {
+  var cases = List<(Measured, Text)>()
+  for symmetry in model.cube_turns {
+    (a, b) = (model.multiply(symmetry, [5, 1, 1, 0]), model.multiply(symmetry, [7, 2, 1, 0]))
+    for (weight_of_b, winner) in [(0.999, "Σ27a"), (1.0, "Σ27a"), (1.001, "Σ27b")] {
+      cases.push((blend(a, b, weight_of_b), winner))
+    }
+  }
+
+  cases
 }

@@ -22,14 +22,9 @@ test "the tolerance includes its limit, and nothing past it" {
 }
 
 test "between Σ27a and Σ27b the nearer wins, and a dead heat goes to Σ27a however it's described" {
-  symmetry = each(model.cube_turns)
-  (weight_of_b, name) = each((0.999, "Σ27a"), (1.0, "Σ27a"), (1.001, "Σ27b"))
-  a = measure(model.multiply(symmetry, [5, 1, 1, 0])).parts
-  b = measure(model.multiply(symmetry, [7, 2, 1, 0])).parts
-  var sum = copy a
-  for at in 0..4 { sum[at] += weight_of_b * b[at] }
-  between = Measured.from_quaternion(sum)
-  expect Class.of_rotation(simplest_match(between, 5.64).rotation()).name() == name
+  (between, winner) = each(samples.around_dead_heat())
+  found = simplest_match(between, samples.dead_heat_tolerance)
+  expect Class.of_rotation(found.rotation()).name() == winner
 }
 
 const model_error = 0.000_01
@@ -49,8 +44,7 @@ test "agrees with trying every short quaternion" (parts: [i16; 4], hundredths: H
 
 test "agrees with trying every short quaternion, at narrow tolerances" {
   var rng = random.new(each(0..40))
-  var turn = [0; 4]
-  for edit part in turn { part = rng.below(20_001) - 10_000 }
+  turn = random_turn(edit rng, 10_000)
   expect_best_of_all(turn, 0.5 + 3.0 * rng.float())
 }
 
