@@ -42,8 +42,8 @@ test "agrees with trying every description of every class" (seed: u32) {
 
   catalog = Catalog(criterion, max_sigma)
   verdict = catalog.classify(boundary)
-  (a, b) = (edges_after([1.0, 0.0, 0.0, 0.0]), edges_after(boundary.parts))
-  expected = grain_model.classify(a, b, max_sigma, sigma => criterion.in_model(sigma))
+  expected =
+    grain_model.classify(edges_after(boundary.parts), max_sigma, sigma => criterion.in_model(sigma))
   expect (verdict.angle - expected.angle).abs() < 1e-12
   expect catalog.name_for(boundary) == (expected.class?.0 else "general")
   if verdict.fit is some(fit) and expected.class is some((_, deviation)) {
@@ -80,8 +80,7 @@ test "each class's allowance includes its edge, and nothing past it" (seed: u32)
 
     outside = measure_away_from(edit rng, planted, allowance + 2e-12)
     if alone.classify(outside).fit is not none {
-      (a, b) = (edges_after([1.0, 0.0, 0.0, 0.0]), edges_after(outside.parts))
-      expect grain_model.deviation(a, b, planted) <= allowance + 1e-12
+      expect grain_model.deviation(edges_after(outside.parts), planted) <= allowance + 1e-12
     }
   }
 }
@@ -100,6 +99,6 @@ test "the deviation is from the nearer of a class's descriptions, even if they a
   weight = 1.0 + 4e-11 * (rng.float() - 0.5)
   boundary = samples.blend(entry.descriptions[0], entry.descriptions[1], weight)
   fit = Catalog { entries: [entry] }.classify(boundary).fit else panic("everything is within 180°")
-  (a, b) = (edges_after([1.0, 0.0, 0.0, 0.0]), edges_after(boundary.parts))
-  expect (fit.true_deviation - grain_model.deviation(a, b, entry.descriptions[0])).abs() < 1e-12
+  expected = grain_model.deviation(edges_after(boundary.parts), entry.descriptions[0])
+  expect (fit.true_deviation - expected).abs() < 1e-12
 }

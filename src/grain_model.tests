@@ -28,10 +28,11 @@ fn turned(edges: Edges, about: Int, degrees: F64) -> Edges {
   moved
 }
 
+const unturned: Edges = [[1.0, 0.0, 0.0], [0.0, 1.0, 0.0], [0.0, 0.0, 1.0]]
+
 // A grain's edges in the sample's axes, from Bunge's angles in degrees.
 pub fn edges_of(angles: [F64; 3]) -> Edges {
-  start = [[1.0, 0.0, 0.0], [0.0, 1.0, 0.0], [0.0, 0.0, 1.0]]
-  turned(turned(turned(start, 2, angles[0]), 0, angles[1]), 2, angles[2])
+  turned(turned(turned(unturned, 2, angles[0]), 0, angles[1]), 2, angles[2])
 }
 
 // Bunge's angles for a grain's edges. The first two aim its z edge, and the last is what remains.
@@ -57,8 +58,9 @@ pub fn edges_after(quaternion: [F64; 4]) -> Edges {
   ]
 }
 
-// The angle of the turn between two cubes, from how far their edges' ends are apart.
-pub fn degrees_between(a: Edges, b: Edges) -> F64 {
+// The angle of the turn between two cubes, from how far their edges' ends are apart. For
+// quaternions, use `model.degrees_from`.
+pub fn degrees_between_cubes(a: Edges, b: Edges) -> F64 {
   var squares = 0.0
   for edge in 0..3 {
     for at in 0..3 { squares += (a[edge][at] - b[edge][at]).powi(2) }
@@ -73,15 +75,7 @@ pub fn random_angles(edit rng: random.Rng) -> [F64; 3] {
   angles
 }
 
-fn edges_of_turn(turn: Turn) -> Edges {
-  length = model.length(turn)
-  edges_after([
-    F64(turn[0]) / length,
-    F64(turn[1]) / length,
-    F64(turn[2]) / length,
-    F64(turn[3]) / length,
-  ])
-}
+fn edges_of_turn(turn: Turn) -> Edges { edges_after(model.unit(turn)) }
 
 // The 24 ways to set a cube on the axes.
 pub const cube_settings: List<Edges> = model.cube_turns
@@ -95,12 +89,12 @@ pub fn turned_by(edges: Edges, rotation: Edges) -> Edges {
   })
 }
 
-// Every way to label each grain's edges, seen from each grain.
-fn descriptions(a: Edges, b: Edges) -> List<Edges> {
+// Every way to label each grain's edges, seen from each grain. A boundary is B's edges in A's axes.
+fn descriptions(boundary: Edges) -> List<Edges> {
   var views = List<Edges>()
   for of_a in cube_settings {
     for of_b in cube_settings {
-      (one, other) = (turned_by(a, of_a), turned_by(b, of_b))
+      (one, other) = (turned_by(unturned, of_a), turned_by(boundary, of_b))
       views.extend([seen_from(one, other), seen_from(other, one)])
     }
   }
@@ -111,19 +105,19 @@ fn descriptions(a: Edges, b: Edges) -> List<Edges> {
 fn least_degrees(views: [Edges], turn: Turn) -> F64 {
   exact = edges_of_turn(turn)
   var least = 180.0
-  for view in views { least = min(least, degrees_between(view, exact)) }
+  for view in views { least = min(least, degrees_between_cubes(view, exact)) }
   least
 }
 
-pub fn deviation(a: Edges, b: Edges, class: Turn) -> F64 {
-  least_degrees(descriptions(a, b), class)
+pub fn deviation(boundary: Edges, class: Turn) -> F64 {
+  least_degrees(descriptions(boundary), class)
 }
 
 // `class` is a name and a deviation.
 pub data Answer { angle: F64, class: (Text, F64)? }
 
-pub fn classify(a: Edges, b: Edges, max_sigma: Int, allowance: fn(F64) -> F64) -> Answer {
-  views = descriptions(a, b)
+pub fn classify(boundary: Edges, max_sigma: Int, allowance: fn(F64) -> F64) -> Answer {
+  views = descriptions(boundary)
   within = model.named_classes(max_sigma)
     .map(((name, turn)) => (model.sigma(turn), least_degrees(views, turn), name))
     .filter(((sigma, degrees, _)) => degrees <= allowance(F64(sigma)))

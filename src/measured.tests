@@ -48,7 +48,8 @@ test "the turn between two grains takes A's edges to B's, in A's axes" (seed: u3
 
   turn = grains[0].turn_to(grains[1]).parts
   expected = grain_model.seen_from(edges_of(a), edges_of(b))
-  expect turn[0] >= 0.0 and grain_model.degrees_between(edges_after(turn), expected) < max_error
+  expect turn[0] >= 0.0
+    and grain_model.degrees_between_cubes(edges_after(turn), expected) < max_error
 }
 
 test "each Euler angle can reach its limit, and go no further" {

@@ -1,4 +1,5 @@
 // A slow and plain model of two crystals, in small numbers. It calls none of the program's code.
+import arrays
 import ./crystal { Lattice }
 
 pub type Point = [Int; 3]
@@ -34,13 +35,23 @@ pub fn in_lowest_terms(point: Point) -> Point {
   [point[0] / factor, point[1] / factor, point[2] / factor]
 }
 
-// The angle from a measured quaternion of length 1. The shorter chord between the two quaternions
-// spans half of it.
+// The turn's quaternion at length 1.
+pub fn unit(turn: Turn) -> [F64; 4] {
+  scale = length(turn)
+  arrays.map(turn, part => F64(part) / scale)
+}
+
+// The angle between two rotations, to well within 10⁻¹²° however small it is. The first has length
+// 1, so if it's a Turn, pass its `unit`. The shorter chord between the two spans half of the angle.
 pub fn degrees_from(measured: [F64; 4], turn: Turn) -> F64 {
-  unit = turn.map(part => F64(part) / length(turn))
-  chords =
-    [1.0, -1.0].map(sign => [0, 1, 2, 3].sum(at => (unit[at] - sign * measured[at]).powi(2)).sqrt())
-  4.0 * (min(chords[0], chords[1]) / 2.0).asin().to_degrees()
+  var squares_to_turn = 0.0, squares_to_negative = 0.0
+  for at, part in unit(turn) {
+    squares_to_turn += (part - measured[at]).powi(2)
+    squares_to_negative += (part + measured[at]).powi(2)
+  }
+
+  chord = min(squares_to_turn, squares_to_negative).sqrt()
+  4.0 * (chord / 2.0).asin().to_degrees()
 }
 
 // Grimmer's theorem: Σ is the odd part of the norm of the quaternion in lowest terms.

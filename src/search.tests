@@ -27,13 +27,8 @@ test "between Σ27a and Σ27b the nearer wins, and a dead heat goes to Σ27a how
   expect Class.of_rotation(found.rotation()).name() == winner
 }
 
-const model_error = 0.000_01
-
-// The model's deviation, by the textbook's formula. It's within `model_error` degrees.
-fn degrees_between(p: Turn, q: Turn) -> F64 {
-  dot = p[0] * q[0] + p[1] * q[1] + p[2] * q[2] + p[3] * q[3]
-  2.0 * (F64(dot * dot) / F64(model.norm(p) * model.norm(q))).sqrt().acos().to_degrees()
-}
+// A match's deviation is rounded to nine places, and the model's isn't.
+const rounding_error = 0.51e-9
 
 type Hundredths = Int where 500 <= it <= 18_000
 
@@ -50,9 +45,10 @@ test "agrees with trying every short quaternion, at narrow tolerances" {
 
 fn expect_best_of_all(turn: Turn, tolerance: Tolerance) {
   found = simplest_match(measure(turn), tolerance)
+  target = model.unit(turn)
   expect found.sigma == model.sigma(found.parts)
   expect found.capped_deviation <= tolerance
-  expect (found.capped_deviation - degrees_between(turn, found.parts)).abs() < model_error
+  expect (found.capped_deviation - model.degrees_from(target, found.parts)).abs() < rounding_error
 
   reach = (4 * found.sigma).isqrt()
   max_distance = F64(reach) * tolerance.to_radians() / 2.0 + 1.0
@@ -63,27 +59,14 @@ fn expect_best_of_all(turn: Turn, tolerance: Tolerance) {
     for w in 0..=reach {
       rival = [w, x, y, z]
       if not (0 < model.norm(rival) <= 4 * found.sigma) { continue }
-      deviation = degrees_between(turn, rival)
-      if deviation + model_error <= tolerance {
+      deviation = model.degrees_from(target, rival)
+      if deviation + rounding_error <= tolerance {
         expect (found.sigma, found.capped_deviation)
-          <= (model.sigma(rival), deviation + model_error)
+          <= (model.sigma(rival), deviation + rounding_error)
       }
     }
   }
 }
-
-// The deviation from the exact products of the parts, so that it keeps its digits however small it
-// is. The program rounds its own to nine places.
-fn fine_degrees_between(p: Turn, q: Turn) -> F64 {
-  var minors = List<Int>()
-  for i in 0..4 {
-    for j in 0..i { minors.push(p[i] * q[j] - p[j] * q[i]) }
-  }
-
-  2.0 * (model.length(minors) / (model.length(p) * model.length(q))).asin().to_degrees()
-}
-
-const rounding_error = 0.51e-9
 
 // The whole numbers from just below to just above a part's share of n.
 fn nearest_parts(n: Int, ratio: F64, slack: F64) -> List<Int> {
@@ -95,8 +78,9 @@ fn nearest_parts(n: Int, ratio: F64, slack: F64) -> List<Int> {
 // This has no shells. It counts up the largest part, and rounds the other three both ways.
 fn expect_best_along_line(turn: Turn, tolerance: Tolerance) {
   found = simplest_match(measure(turn), tolerance)
+  target = model.unit(turn)
   expect found.sigma == model.sigma(found.parts) and found.capped_deviation <= tolerance
-  expect (found.capped_deviation - fine_degrees_between(turn, found.parts)).abs() <= rounding_error
+  expect (found.capped_deviation - model.degrees_from(target, found.parts)).abs() <= rounding_error
 
   largest = turn.find_max_by(part => part.abs()) else panic("a turn has parts")
   ratios = [1, 2, 3].map(after => F64(turn[(largest + after) % 4]) / F64(turn[largest]))
@@ -110,7 +94,7 @@ fn expect_best_along_line(turn: Turn, tolerance: Tolerance) {
         for c in nearest_parts(n, ratios[2], slack) {
           var rival = [0; 4]
           for after, part in [n, a, b, c] { rival[(largest + after) % 4] = part }
-          deviation = fine_degrees_between(turn, rival)
+          deviation = model.degrees_from(target, rival)
           if deviation + rounding_error <= tolerance {
             expect (found.sigma, found.capped_deviation)
               <= (model.sigma(rival), deviation + rounding_error)

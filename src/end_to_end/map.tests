@@ -180,12 +180,7 @@ test "every description of a boundary gets the model's class, even at an allowan
   degrees = grain_model.brandon(F64(model.sigma(planted))) + gap
   boundary = grain_model.edges_after(samples.measure_away_from(edit rng, planted, degrees).parts)
   map = disguised_lines(edit rng, boundary, unit).join("\n")
-  answer = grain_model.classify(
-    edges_of([0.0; 3]),
-    boundary,
-    29,
-    sigma => grain_model.brandon(sigma) + 1e-12,
-  )
+  answer = grain_model.classify(boundary, 29, sigma => grain_model.brandon(sigma) + 1e-12)
   (class, deviation) =
     answer.class.map(found => (found.0, found.1.to_fixed(3))) else ("general", "-")
 
