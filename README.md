@@ -1,10 +1,18 @@
 # csl: shared sites between crystals
 
-`csl` finds the sites that two rotated cubic crystals have in common, which is their coincidence
-site lattice. It also names the simplest exact match near a measured boundary, and classifies every
-boundary of a measured grain map.
+When a growing crystal develops a second grain, the two atomic grids meet at a rotation. At certain
+rotations, one site in every few belongs to both, and the boundary between the grains fits well.
+Those shared sites are the coincidence site lattice, and Σ says how sparse it is: Σ3 shares one site
+in three.
 
-Build it with `stet release -o out/csl`.
+`csl` works this out for cubic crystals, and has three commands:
+- `exact` reports the fraction of shared sites, their repeating cell and the most densely shared
+  planes, for a rotation that's known exactly.
+- `near` finds the simplest exact rotation near a measured one, and gives the same report.
+- `map` classifies every boundary in a measured map of grains.
+
+Build it with `stet release -o out/csl`, and run the examples below from the same folder. A line
+with just `…` marks output that's left out. `out/csl COMMAND --help` lists a command's options.
 
 ## An exact rotation
 
@@ -50,8 +58,9 @@ Give a whole-number quaternion `W X Y Z`, which is a turn about [X Y Z] by 2 ata
   with the sixth.
 
 `--planes N` asks `exact` or `near` for N planes in place of six, where N is from 1 to 100. Any that
-tie with the Nth are listed too, so the table can have more than N rows. A longer list begins with
-the rows of a shorter one, and the rest of the report stays the same. `map` refuses the option.
+tie with the Nth are listed too, so the table can have more than N rows, and more than 100. A longer
+list begins with the rows of a shorter one, and the rest of the report stays the same. `map` refuses
+the option.
 
     $ out/csl exact 3 1 1 1 --lattice fcc --planes 1
     …
@@ -62,12 +71,13 @@ the rows of a shorter one, and the rest of the report stays the same. `map` refu
 ## A measured rotation
 
 Give an angle and an axis, or `--quaternion W X Y Z` in decimals, and a tolerance. Angles are in
-degrees. The report goes on as above.
+degrees. The report begins with the deviation, and goes on as above.
 
     $ out/csl near --angle 38.5 --axis 1 1 0.02 --tolerance 2
     Deviation:     0.695937053°, within the tolerance of 2°
     Class:         Σ9, 38.9424° about [1 1 0], quaternion 4 1 1 0
     Shared sites:  1/9
+    …
 
 The deviation is the angle of the turn from the measured rotation to the exact one. The match has
 the lowest Σ within the tolerance, and is the nearest if there are several. There's always a match,
@@ -79,13 +89,16 @@ The report is for the rotation from A to B, in A's axes.
     $ out/csl near --euler 35.20 42.70 18.40 89.95 65.32 20.90 -t 2
     Deviation:     0.398588863°, within the tolerance of 2°
     Class:         Σ3, 60° about [1 1 1], quaternion 3 1 1 1
+    Shared sites:  1/3
+    …
 
 ## A grain map
 
 `csl map FILE` reads `grain NAME PHI1 PHI PHI2` and `boundary NAME NAME [LENGTH]` lines, in any
-order, from a file or from standard input if it's `-`. The output is tab-separated.
+order, from a file or from standard input if it's `-`. The output is tab-separated. This example
+types its map straight in, and the report starts after `END`.
 
-    $ cat wafer.txt
+    $ out/csl map - <<'END'
     # A silicon seed, its twin, the twin's twin, a subgrain and a stray grain
     grain seed 35.20 42.70 18.40
     grain twin 89.95 65.32 20.90
@@ -99,8 +112,7 @@ order, from a file or from standard input if it's `-`. The output is tab-separat
     boundary seed sub 30
     boundary stray seed 41.7
     boundary twin stray 8.3
-
-    $ out/csl map wafer.txt
+    END
     A	B	Angle	Class	Deviation
     seed	twin	59.691	Σ3	0.399
     twin	twin2	59.892	Σ3	0.302
@@ -157,7 +169,8 @@ and 1 if the output can't be written. A map's faulty line is named by its number
 
 ## How far to trust it
 
-**Proved,** whenever the command gives an answer.
+### What is proved
+The compiler proves the following for every input on which the command gives an answer.
 
 For an exact rotation of any size, whether you gave it or `near` found it:
 - The matrix is exactly the quaternion's rotation.
@@ -187,38 +200,46 @@ checks of what's "within" and what's "nearer", which use floats and aren't prove
 - A map's totals count each boundary once, in its class's row or in `general`. That each is counted
   under the class that's printed beside it is only tested.
 
-**Where the proofs stop.** They're about the numbers. They don't cover reading your input, passing
+The proofs are about the numbers. They don't cover reading your input, passing
 it to the proved code or printing the answers, and they don't show that the command ends.
 
-**Only tested:**
-- Turning an angle and an axis, a decimal quaternion or Euler angles into a rotation.
-- That the true angle decides what's within a tolerance, down to 2 × 10⁻¹²° from its edge.
-- Deviations, which are floats, and which class wins a dead heat, where two have the same Σ and the
-  same deviation to 0.000000001°.
-- That `near` searches the whole tolerance, to its very edge, for tolerances from 0.000001° to 180°.
-  Over that range, whole searches are also compared with slower ones.
-- That all the descriptions of a measurement get one class, outside the margin for floats that's
-  given above. That margin applies to `near` too.
-- That quarter turns make up all 24 rotations of a cube.
-- The letters in names, for every class up to Σ1400, and against 27 standard names.
-- That no plane is listed twice.
-- That N is what `--planes` says, or six without it, and that it changes nothing but the planes.
-- Each plane's Miller indices and fractions, against counting sites and the textbook's areas.
-- Reading the command line, and printing the report with its angles, lengths and areas. Printed
-  reports are read back and checked against a separate model, in all three lattices and with parts
-  up to 1,000.
-- That an angle is printed as a whole number only if it's exact.
-- That a map's list has every class up to `--max-sigma`, in order and with the right Σ.
-- A map's allowances, its angles and deviations, and that the nearest class of one Σ wins. A class
-  has up to 1,152 descriptions, and a map tries two. It's proved that a certain two are enough in
-  exact arithmetic, but not that the map uses those. So its answers are compared with a model that
-  tries them all, and with `near`.
-- When the warning about `--radians` is given.
-- Reading a map in any order, and that no mix of line endings leaves a boundary out of its report.
-- A map's `special` row, its percentages, the rounding of its angles and its printed text.
+### What is only tested
+**That your input is read as you meant it.** Tests cover reading the command line, and turning an
+angle and an axis, a decimal quaternion or Euler angles into a rotation. They check when the warning
+about `--radians` is given. They also check that a map can be in any order, and that no mix of line
+endings leaves a boundary out of its report.
 
-**Checked at run time:** a division that should be exact stops the program if it isn't, and so does
-an overflow of the 64-bit numbers that `near` searches with.
+**That a class has the right name.** The letters in names are tested for every class up to Σ1400,
+and against 27 standard names. The proof about classes speaks of quarter turns, and it's only tested
+that those make up all 24 rotations of a cube.
+
+**That the table of planes is the one you asked for.** Tests check that N is what `--planes` says,
+or six without it, that the option changes nothing but the planes, and that no plane is listed
+twice. Each plane's Miller indices and fractions are checked by counting sites, and against the
+textbook's areas.
+
+**That a measured boundary gets the right match.** Deviations are floats, so they're only tested. So
+is which class wins a dead heat, where two have the same Σ and the same deviation to 0.000000001°.
+Tests check that the true angle decides what's within a tolerance, down to 2 × 10⁻¹²° from its edge.
+They check that all the descriptions of a measurement get one class, outside the margin for floats
+that's given above, which applies to `near` too. For tolerances from 0.000001° to 180°, they check
+that `near` searches the whole tolerance, to its very edge, and compare whole searches with slower
+ones.
+
+**That a map's boundaries get the right classes.** Tests check that a map's list has every class up
+to `--max-sigma`, in order and with the right Σ. They also check its allowances, its angles and
+deviations, and that the nearest class of one Σ wins. A class has up to 1,152 descriptions, and a
+map tries two. It's proved that a certain two are enough in exact arithmetic, but not that the map
+uses those. So its answers are compared with a model that tries them all, and with `near`.
+
+**That what's printed is what was worked out.** Printed reports, with their angles, lengths and
+areas, are read back and checked against a separate model, in all three lattices and with parts up
+to 1,000. Tests check that an angle is printed as a whole number only if it's exact. They also cover
+a map's `special` row, its percentages, the rounding of its angles and its printed text.
+
+### What is checked as it runs
+A division that should be exact stops the program if it isn't, and so does an overflow of the 64-bit
+numbers that `near` searches with.
 
 ## Speed
 
