@@ -96,6 +96,7 @@ proof fn next_plane_is_found(planes: [Plane], next: Plane, areas: Cell, reach: R
 
   claim are_found_before(planes + [next], areas, reach, q.x, q.y, q.z + 1)
 
+  // The new plane goes last, and the search met every earlier one before it.
   prove every p: Triple {
     if is_earlier(p, q) { is_met_before(areas, areas.site_at(p), areas.site_at(q)) }
   }
