@@ -1,5 +1,4 @@
 // A slow and plain model of two crystals, in small numbers. It calls none of the program's code.
-import arrays
 import ./crystal { Lattice }
 
 pub type Point = [Int; 3]
@@ -38,7 +37,7 @@ pub fn in_lowest_terms(point: Point) -> Point {
 // The turn's quaternion at length 1.
 pub fn unit(turn: Turn) -> [F64; 4] {
   scale = length(turn)
-  arrays.map(turn, part => F64(part) / scale)
+  [F64(turn[0]) / scale, F64(turn[1]) / scale, F64(turn[2]) / scale, F64(turn[3]) / scale]
 }
 
 // The angle between two rotations, to well within 10⁻¹²° however small it is. The first has length

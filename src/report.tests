@@ -1,4 +1,3 @@
-import arrays
 import random
 import ./model { Turn }
 import ./printout
@@ -56,7 +55,8 @@ test "an angle is printed as a whole number only if it's exactly that, however n
     [-1, 0, 0, 0],   // 360°
   )
   scale = Int(10).pow(each(0, 3, 5, 7, 12, 17))
-  var parts = arrays.map(turn, part => part * scale)
+  var parts: Turn = copy turn
+  for edit part in parts { part *= scale }
   parts[each(0..4)] += each(0, 2, -2)
   printout.expect_true_angles(exact(:sc, quaternion_of(parts), 1))
 }
